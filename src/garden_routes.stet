@@ -1,18 +1,45 @@
 // The routes for looking after your own garden.
+import error
 import json { Json }
-import server/http { Request, SignedIn }
+import server/http { Request, Response, SignedIn }
 import server/verbs { Verbs }
-import ./garden { Garden }
+import ./garden { Garden, TooFewSeeds }
+import ./plan { Plan, plan_of }
 import ./state { database }
 
-pub fn add_routes(edit router: http.Router<Text>) { router.read("GET /garden", show_own) }
+pub fn add_routes(edit router: http.Router<Text>) {
+  router.read("GET /garden", show_own)
+  router.write("PUT /garden/layout", lay_out)
+}
 
-data OwnGarden is Json { name: Text, lettuces: Int, seeds: Int }
+data OwnGarden is Json { name: Text, lettuces: Int, seeds: Int, layout: Plan }
 
 fn own_view(own: Garden) -> OwnGarden {
-  OwnGarden { name: own.name, lettuces: own.lettuces, seeds: own.seeds }
+  OwnGarden {
+    name: own.name,
+    lettuces: own.lettuces,
+    seeds: own.seeds,
+    layout: plan_of(own.layout),
+  }
 }
 
 fn show_own(caller: SignedIn<Text>, request: Request) -> OwnGarden {
   database.read(request, state => own_view(state.garden_of(caller.id)))
+}
+
+fn lay_out(caller: SignedIn<Text>, request: Request, plan: Plan) -> Response {
+  wanted = plan.to_layout()
+  database.write(request, caller, (state, tx) => {
+    var own = state.garden_of(tx.user_id)
+    own.lay_out(wanted) catch short { fail cannot_afford(short) }
+    state.gardens.put(tx.user_id, own)
+    http.json_of(200, own_view(own))
+  })
+}
+
+fn cannot_afford(short: TooFewSeeds) -> error.Error {
+  error.conflict(
+    "that costs {short.price} seeds, and you have {short.seeds}",
+    code: "too_few_seeds",
+  )
 }

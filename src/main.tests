@@ -1,18 +1,11 @@
 // These tests run the real server on a simulated network, disk and clock.
+import tasks
 import server/access_test { Customer }
 import server/request_search
-import server/scenarios { TestClient, anonymous, as_user, kill, start }
+import server/scenarios { anonymous, kill, start }
+import ./playing { fortress, log_in, plan_json, sign_up }
 
 fn with_server(scenario: fn()) { scenarios.run(main, scenario) }
-
-fn sign_up(name: Str) -> TestClient {
-  as_user(name).with_login(anonymous().post("/join", "name={name}&password={name}+password", :form))
-}
-
-fn log_in(name: Str) -> TestClient {
-  as_user(name)
-    .with_login(anonymous().post("/login", "name={name}&password={name}+password", :form))
-}
 
 test "a new player has a full bed and some seeds, even after a crash" with scenarios {
   with_server(() => {
@@ -26,9 +19,47 @@ test "a new player has a full bed and some seeds, even after a crash" with scena
   })
 }
 
+test "a layout is saved and paid for once" with scenarios {
+  with_server(() => {
+    ann = sign_up("ann")
+    for _ in 0..2 {
+      expect ann.put("/garden/layout", fortress()).int_at("seeds") == 22
+    }
+
+    expect ann.get("/garden").json_at("layout") == fortress()
+  })
+}
+
+test "a layout that's refused changes nothing" with scenarios {
+  with_server(() => {
+    ann = sign_up("ann")
+    before = ann.put("/garden/layout", fortress()).body
+    walled = ann.put("/garden/layout", plan_json("...##......", "G..#=.....L"))
+    expect walled.status() == 400 and walled.text_at("error") == "no_path"
+    dear = ann.put("/garden/layout", plan_json(".##........", "G====.....L", ducks: 3))
+    expect dear.status() == 409
+      and dear.text_at("message") == "that costs 28 seeds, and you have 22"
+    expect ann.get("/garden").body == before
+  })
+}
+
+test "two layouts that are sent at once can't spend the same seeds" with scenarios {
+  with_server(() => {
+    ann = sign_up("ann")
+    plans = [fortress(), plan_json(".##........", "G====.....L", ducks: 3)]
+    statuses = simulate(only: [], () => {
+      tasks.map_index(2, i => ann.put("/garden/layout", plans[i]).status())
+    })
+
+    expect statuses.sorted() == [200, 409]
+    expect ann.get("/garden").int_at("seeds") == if statuses[0] == 200 { 22 } else { 6 }
+  })
+}
+
 // The next two tests find each route by themselves, and start from what this sets up.
 fn set_up_customer(name: Str) -> Customer {
   (owner, spare) = (sign_up(name), log_in(name))
+  expect owner.put("/garden/layout", fortress()).status() == 200
   Customer { people: [owner], leavers: [(spare, spare.new_request("POST", "/logout", ""))] }
 }
 
