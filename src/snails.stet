@@ -6,7 +6,7 @@ import ./layout { Ground }
 import ./paths { Toll }
 
 // A night is counted in ticks, and ends at dawn.
-pub const dawn = 120
+pub const dawn = 300
 pub const basket_room = 12
 
 pub type Tick = Int where 0 <= it < dawn
@@ -20,10 +20,13 @@ pub type Slime = Int where 0 <= it <= thickest_slime
 // - `grit` is the number of stings that make it give up.
 // - `slime` is how much it leaves on each cell.
 // - `mouthful` is the ticks that a duck takes to swallow it.
+//
+// No bed should be unbeatable. So a Roman snail outlasts all of a bed's copper and fills a duck for
+// the night, and a basket holds one more of them than a bed has ducks.
 pub table Kind | room: Int | pace: Int | dread: Int | grit: Int | slime: Int | mouthful: Int {
-  garden       | 1         | 5         | 24         | 1         | 1          | 4
-  grove        | 2         | 3         | 24         | 2         | 1          | 2
-  roman        | 3         | 6         | 3          | 5         | 3          | 16
+  garden       | 1         | 5         | 24         | 1         | 1          | 6
+  grove        | 2         | 3         | 24         | 4         | 2          | 12
+  roman        | 3         | 5         | 3          | 7         | 3          | 300
 }
 
 // Returns the ticks that a snail takes to cross a cell, or none if it can't.

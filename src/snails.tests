@@ -17,8 +17,8 @@ test "a basket is neither empty nor overfull" {
 }
 
 test "snails pass the gate one at a time, and before dawn" {
-  expect Basket([Wave { kind: :garden, count: 2, start: 118 }]).snails[1].start == 119
-  expect Basket([Wave { kind: :garden, count: 3, start: 118 }]) fails error.Error { .. }
+  expect Basket([Wave { kind: :garden, count: 2, start: 298 }]).snails[1].start == 299
+  expect Basket([Wave { kind: :garden, count: 3, start: 298 }]) fails error.Error { .. }
   pair = Wave { kind: :grove, count: 2, start: 0, gap: 4 }
   expect Basket([pair, Wave { kind: :garden, count: 1, start: 4 }]) fails error.Error { .. }
 }
@@ -28,5 +28,5 @@ test "each layer of slime takes a tick off soil, and a third off the dread of co
   expect levels.filter_map(slime => Kind.garden.toll(:soil, slime)) == [5, 4, 3, 2]
   expect levels.filter_map(slime => Kind.garden.toll(:copper, slime)) == [29, 20, 11, 2]
   expect levels.filter_map(slime => Kind.grove.toll(:soil, slime)) == [3, 2, 1, 1]
-  expect levels.filter_map(slime => Kind.roman.toll(:copper, slime)) == [9, 7, 5, 3]
+  expect levels.filter_map(slime => Kind.roman.toll(:copper, slime)) == [8, 6, 4, 2]
 }
