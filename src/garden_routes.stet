@@ -4,12 +4,16 @@ import json { Json }
 import server/http { Request, Response, SignedIn }
 import server/verbs { Verbs }
 import ./garden { Garden, TooFewSeeds }
+import ./night
 import ./plan { Plan, plan_of }
+import ./replay_view { ReplayView, replay_view }
+import ./snails { Basket, Wave }
 import ./state { database }
 
 pub fn add_routes(edit router: http.Router<Text>) {
   router.read("GET /garden", show_own)
   router.write("PUT /garden/layout", lay_out)
+  router.read("POST /garden/rehearsal", rehearse)
 }
 
 data OwnGarden is Json { name: Text, lettuces: Int, seeds: Int, layout: Plan }
@@ -42,4 +46,14 @@ fn cannot_afford(short: TooFewSeeds) -> error.Error {
     "that costs {short.price} seeds, and you have {short.seeds}",
     code: "too_few_seeds",
   )
+}
+
+data Rehearsal is Json { waves: List<Wave> }
+
+// Tries some waves on the caller's own bed, at once and with nothing at stake.
+fn rehearse(caller: SignedIn<Text>, request: Request, wanted: Rehearsal) -> ReplayView {
+  basket = Basket(wanted.waves)
+  database.read(request, state => {
+    replay_view(night.play(state.garden_of(caller.id).layout, basket))
+  })
 }

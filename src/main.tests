@@ -3,7 +3,7 @@ import tasks
 import server/access_test { Customer }
 import server/request_search
 import server/scenarios { anonymous, kill, start }
-import ./playing { fortress, log_in, plan_json, sign_up }
+import ./playing { fortress, full_basket, log_in, plan_json, sign_up }
 
 fn with_server(scenario: fn()) { scenarios.run(main, scenario) }
 
@@ -56,10 +56,26 @@ test "two layouts that are sent at once can't spend the same seeds" with scenari
   })
 }
 
+test "a rehearsal shows how your bed would fare, and costs nothing" with scenarios {
+  with_server(() => {
+    ann = sign_up("ann")
+    waves = `{"waves":[{"kind":"garden","count":2,"start":0,"gap":30}]}`
+    expect ann.post("/garden/rehearsal", waves).int_at("arrivals") == 2
+
+    before = ann.put("/garden/layout", fortress()).body
+    replay = ann.post("/garden/rehearsal", waves)
+    expect replay.int_at("arrivals") == 0 and replay.text_at("snails.0.fate") == "stung"
+    expect replay.json_at("snails.0.steps.3") == `{"tick":15,"x":3,"y":3}`
+    expect ann.post("/garden/rehearsal", `{"waves":[]}`).text_at("error") == "bad_waves"
+    expect ann.get("/garden").body == before
+  })
+}
+
 // The next two tests find each route by themselves, and start from what this sets up.
 fn set_up_customer(name: Str) -> Customer {
   (owner, spare) = (sign_up(name), log_in(name))
   expect owner.put("/garden/layout", fortress()).status() == 200
+  expect owner.post("/garden/rehearsal", full_basket).status() == 200
   Customer { people: [owner], leavers: [(spare, spare.new_request("POST", "/logout", ""))] }
 }
 

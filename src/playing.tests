@@ -23,3 +23,6 @@ pub fn plan_json(row: Str, middle: Str, ducks: Int = 0) -> Text {
 
 // This costs 38 seeds. The only way in is over two copper strips and past two ducks.
 pub fn fortress() -> Text { plan_json("...##......", "G..==.....L", ducks: 2) }
+
+// All twelve cross a bare bed by dawn.
+pub const full_basket = `{"waves":[{"kind":"garden","count":12,"start":0,"gap":20}]}`
