@@ -11,11 +11,13 @@ import server/members
 import server/saved_state
 import ./accounts
 import ./garden_routes
+import ./rival_routes
 import ./state { database }
 
 fn add_routes(edit router: http.Router<Text>) {
   accounts.add_routes(edit router)
   garden_routes.add_routes(edit router)
+  rival_routes.add_routes(edit router)
   router.health("/healthz", () => true)
 }
 

@@ -71,6 +71,22 @@ test "a rehearsal shows how your bed would fare, and costs nothing" with scenari
   })
 }
 
+test "a player can scout every bed, but sees nobody's seeds" with scenarios {
+  with_server(() => {
+    (bo, ann) = (sign_up("bo"), sign_up("ann"))
+    expect bo.put("/garden/layout", fortress()).status() == 200
+    expect ann.get("/gardens/bo").body
+      == "\{\"name\":\"bo\",\"lettuces\":12,\"layout\":{fortress()}}"
+    expect ann.get("/gardens/cy").status() == 404
+    expect anonymous().get("/gardens/bo").status() == 401
+
+    first = ann.get("/gardens?limit=1")
+    expect first.json_at("gardens") == `[{"name":"ann","lettuces":12}]`
+    rest = ann.get("/gardens?from={first.text_at("next")}")
+    expect rest.body == `{"gardens":[{"name":"bo","lettuces":12}],"next":null}`
+  })
+}
+
 // The next two tests find each route by themselves, and start from what this sets up.
 fn set_up_customer(name: Str) -> Customer {
   (owner, spare) = (sign_up(name), log_in(name))
@@ -81,7 +97,7 @@ fn set_up_customer(name: Str) -> Customer {
 
 test "each route keeps players apart" with scenarios {
   set_time_limit(5m)
-  access_test.run(with_server, set_up_customer)
+  access_test.run(with_server, set_up_customer, [:shared("/gardens/*")])
 }
 
 // This fails if a generated request breaks a rule in state.stet, causes a panic or gets a 500.

@@ -3,8 +3,15 @@ import server/saved_state { Tx }
 import server/store
 import ./garden { Garden }
 
+pub data GardenIndexes { name: store.Index<Text> }
+
+pub GardenIndexes is store.Indexes<Text, Garden> {
+  fn add_keys(edit self, _player: Text, garden: Garden) { @name.add_unique(garden.name) }
+}
+
 pub type State {
-  pub gardens: store.Table<Text, Garden> = store.Table(),  // by the player's id
+  // A garden's key is its player's id.
+  pub gardens: store.Table<Text, Garden, store.InMemory, GardenIndexes> = store.Table(),
 }
 
 pub State is store.Tables
@@ -13,6 +20,11 @@ pub const database = saved_state.Database<State>.new()
 
 pub fn State.garden_of(self, player: Str) -> Garden {
   @gardens.get(player) else panic("a player gets a garden on joining, and never loses it")
+}
+
+pub fn State.player_named(self, name: Str) -> Text? {
+  (player, _) = try @gardens.find(it => it.name, name)
+  player
 }
 
 pub State is saved_state.Stored {

@@ -1,0 +1,38 @@
+// The routes for scouting. Every player may see every bed, but not its owner's seeds.
+import error
+import json { Json }
+import server/http { Request, SignedIn }
+import server/verbs { Verbs }
+import ./plan { Plan, plan_of }
+import ./state { database }
+
+pub fn add_routes(edit router: http.Router<Text>) {
+  router.read("GET /gardens", list)
+  router.read("GET /gardens/:name", show)
+}
+
+type PageSize = Int where 1 <= it <= 200
+pub data Paging is http.Query { from: Text = "", limit: PageSize = 50 }
+
+data Listed { name: Text, lettuces: Int }
+data Gardens { gardens: List<Listed>, next: Text? }
+Gardens is Json { writes_null = true }
+
+fn list(_: SignedIn<Text>, request: Request, paging: Paging) -> Gardens {
+  database.read(request, state => {
+    page = state.gardens.all_by(it => it.name).page(paging.from, paging.limit, (_, garden) => {
+      Listed { name: garden.name, lettuces: garden.lettuces }
+    })
+
+    Gardens { gardens: page.items, next: page.next }
+  })
+}
+
+data Scouted is Json { name: Text, lettuces: Int, layout: Plan }
+
+fn show(_: SignedIn<Text>, request: Request, name: Str) -> Scouted {
+  database.read(request, state => {
+    rival = state.garden_of(error.found(state.player_named(name)))
+    Scouted { name: rival.name, lettuces: rival.lettuces, layout: plan_of(rival.layout) }
+  })
+}
