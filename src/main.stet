@@ -11,6 +11,8 @@ import server/members
 import server/saved_state
 import ./accounts
 import ./garden_routes
+import ./nightfall
+import ./raid_routes
 import ./rival_routes
 import ./state { database }
 
@@ -18,6 +20,7 @@ fn add_routes(edit router: http.Router<Text>) {
   accounts.add_routes(edit router)
   garden_routes.add_routes(edit router)
   rival_routes.add_routes(edit router)
+  raid_routes.add_routes(edit router)
   router.health("/healthz", () => true)
 }
 
@@ -30,6 +33,7 @@ fn main() {
   system.private_file_modes()  // so that this machine's other users can't read what it saves
   host = settings.host("HOST") else "127.0.0.1"
   port = settings.port("PORT") else 8080
+  night = nightfall.from_settings()
 
   http_config = http.Config {
     max_body: 65_536,
@@ -38,7 +42,7 @@ fn main() {
 
   // Check the settings first, since opening the data may upgrade it, and that can't be undone.
   http_config.validate(host)
-  with saved_state.Store = database.open() {
+  with saved_state.Store = database.open(), settings.Given = settings.give(night) {
     // Up to four cores serve requests. They share what's provided above.
     cores.each(config.core_count(port), _ => {
       http.serve(

@@ -3,7 +3,7 @@ import tasks
 import server/access_test { Customer }
 import server/request_search
 import server/scenarios { anonymous, kill, start }
-import ./playing { fortress, full_basket, log_in, plan_json, sign_up }
+import ./playing { fortress, log_in, plan_json, raid_on, sign_up }
 
 fn with_server(scenario: fn()) { scenarios.run(main, scenario) }
 
@@ -87,17 +87,28 @@ test "a player can scout every bed, but sees nobody's seeds" with scenarios {
   })
 }
 
-// The next two tests find each route by themselves, and start from what this sets up.
+// The next two tests find each route by themselves, and start from what this sets up. A customer is
+// a player with two friends, whose raids on each other nobody else may see.
 fn set_up_customer(name: Str) -> Customer {
   (owner, spare) = (sign_up(name), log_in(name))
+  (friend, _) = (sign_up("{name}x"), sign_up("{name}y"))
   expect owner.put("/garden/layout", fortress()).status() == 200
-  expect owner.post("/garden/rehearsal", full_basket).status() == 200
+  for kind in ["garden", "grove", "roman"] {
+    waves = `{"waves":[{"kind":"KIND","count":1,"start":0}]}`.replace("KIND", kind)
+    expect owner.post("/garden/rehearsal", waves).status() == 200
+  }
+
+  expect owner.post("/raids", raid_on("{name}x")).status() == 201
+  expect friend.post("/raids", raid_on(name)).status() == 201
   Customer { people: [owner], leavers: [(spare, spare.new_request("POST", "/logout", ""))] }
 }
 
 test "each route keeps players apart" with scenarios {
   set_time_limit(5m)
-  access_test.run(with_server, set_up_customer, [:shared("/gardens/*")])
+  access_test.run(with_server, set_up_customer, [
+    :shared("/gardens/*"),                  // Anyone may scout any bed,
+    :shared_input("POST /raids", "rival"),  // and raid it.
+  ])
 }
 
 // This fails if a generated request breaks a rule in state.stet, causes a panic or gets a 500.

@@ -26,3 +26,5 @@ pub fn fortress() -> Text { plan_json("...##......", "G..==.....L", ducks: 2) }
 
 // All twelve cross a bare bed by dawn.
 pub const full_basket = `{"waves":[{"kind":"garden","count":12,"start":0,"gap":20}]}`
+
+pub fn raid_on(rival: Str) -> Text { "\{\"rival\":\"{rival}\",{full_basket[1..]}" }
