@@ -16,12 +16,13 @@ pub fn add_routes(edit router: http.Router<Text>) {
   router.read("POST /garden/rehearsal", rehearse)
 }
 
-data OwnGarden is Json { name: Text, lettuces: Int, seeds: Int, layout: Plan }
+data OwnGarden is Json { name: Text, lettuces: Int, at_risk: Int, seeds: Int, layout: Plan }
 
 fn own_view(own: Garden) -> OwnGarden {
   OwnGarden {
     name: own.name,
     lettuces: own.lettuces,
+    at_risk: own.at_risk(),
     seeds: own.seeds,
     layout: plan_of(own.layout),
   }
@@ -34,9 +35,10 @@ fn show_own(caller: SignedIn<Text>, request: Request) -> OwnGarden {
 fn lay_out(caller: SignedIn<Text>, request: Request, plan: Plan) -> Response {
   wanted = plan.to_layout()
   database.write(request, caller, (state, tx) => {
-    var own = state.garden_of(tx.user_id)
-    own.lay_out(wanted) catch short { fail cannot_afford(short) }
-    state.gardens.put(tx.user_id, own)
+    own = state.make_move(tx.user_id, it => it.lay_out(wanted)) catch short {
+      fail cannot_afford(short)
+    }
+
     http.json_of(200, own_view(own))
   })
 }

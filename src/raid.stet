@@ -1,7 +1,11 @@
 // A raid: what was sent, and what came of it.
-import ./garden { Lettuces }
+import ./garden { Lettuces, Seeds }
 import ./layout { Layout }
+import ./night { Replay }
 import ./snails { Basket }
+
+// Both players get this many seeds, and each snail then earns one more for one side or the other.
+const seeds_for_playing = 2
 
 // Everything that's fixed when a raid is sent. `layout` and `lettuces` are the defender's, as they
 // stood then.
@@ -15,4 +19,40 @@ pub data Orders {
   basket: Basket,
 }
 
-pub data Raid { orders: Orders }
+// The replay is saved, so that a later change to the game can't rewrite an old night.
+pub data Outcome {
+  replay: Replay,
+  eaten: Lettuces,
+  lettuces_left: Lettuces,
+  raider_seeds: Seeds,
+  defender_seeds: Seeds,
+}
+
+pub data Raid { orders: Orders, outcome: Outcome? = none }
+
+pub fn Raid.seeds_paid(self) -> Int {
+  outcome = @outcome else return 0
+  outcome.raider_seeds + outcome.defender_seeds
+}
+
+// `at_risk` is how many of the defender's `standing` lettuces may be eaten. Nothing else about
+// their garden as it is now is passed in, so nothing else can sway the night.
+pub fn Orders.carry_out(self, standing: Lettuces, at_risk: Lettuces) -> Outcome {
+  require at_risk <= standing
+  claim result.replay == night.play(@layout, @basket)
+  claim result.eaten == min(result.replay.arrivals(), min(@lettuces, at_risk))
+  claim result.lettuces_left == standing - result.eaten
+  claim result.raider_seeds == 2 + result.replay.arrivals()
+  claim result.defender_seeds == 2 + result.replay.tracks.size - result.replay.arrivals()
+
+  replay = night.play(@layout, @basket)
+  arrivals = replay.arrivals()
+  eaten = min(arrivals, min(@lettuces, at_risk))
+  Outcome {
+    eaten,
+    lettuces_left: standing - eaten,
+    raider_seeds: seeds_for_playing + arrivals,
+    defender_seeds: seeds_for_playing + replay.tracks.size - arrivals,
+    replay,
+  }
+}

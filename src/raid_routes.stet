@@ -2,11 +2,14 @@
 import error
 import json { Json }
 import server/http { Request, Response, SignedIn }
+import server/jobs
+import server/saved_state { Tx }
 import server/verbs { Verbs }
 import ./nightfall
 import ./plan { Plan, plan_of }
 import ./raid { Raid }
 import ./raiding
+import ./replay_view { ReplayView, replay_view }
 import ./rival_routes { Paging }
 import ./snails { Basket, Snail, Wave }
 import ./state { State, database }
@@ -15,9 +18,21 @@ pub fn add_routes(edit router: http.Router<Text>) {
   router.write("POST /raids", send)
   router.read("GET /raids", list)
   router.read("GET /raids/:id", show)
+  router.background(() => jobs.when_due(database, state => state.raids.times(it => it.due), settle))
 }
 
-data Summary { id: Text, raider: Text, defender: Text, sent_at: Moment, due_at: Moment }
+fn settle(edit state: State, edit tx: Tx, id: Str) { raiding.settle(edit state, id, tx.now) }
+
+data Score { arrivals: Int, eaten: Int, lettuces_left: Int, raider_seeds: Int, defender_seeds: Int }
+
+data Summary {
+  id: Text,
+  raider: Text,
+  defender: Text,
+  sent_at: Moment,
+  due_at: Moment,
+  score: Score?,
+}
 
 fn summary(state: State, id: Str, raid: Raid) -> Summary {
   Summary {
@@ -26,11 +41,18 @@ fn summary(state: State, id: Str, raid: Raid) -> Summary {
     defender: state.garden_of(raid.orders.defender).name,
     sent_at: raid.orders.sent_at,
     due_at: raid.orders.due_at,
+    score: raid.outcome.map(outcome => Score {
+      arrivals: outcome.replay.arrivals(),
+      eaten: outcome.eaten,
+      lettuces_left: outcome.lettuces_left,
+      raider_seeds: outcome.raider_seeds,
+      defender_seeds: outcome.defender_seeds,
+    }),
   }
 }
 
 data Bed { lettuces: Int, layout: Plan }
-data Report { raid: Summary, bed: Bed, basket: List<Snail> }
+data Report { raid: Summary, bed: Bed, basket: List<Snail>, replay: ReplayView? }
 Report is Json { writes_null = true }
 
 // Both players are sent the same report.
@@ -39,6 +61,7 @@ fn report(state: State, id: Str, raid: Raid) -> Report {
     raid: summary(state, id, raid),
     bed: Bed { lettuces: raid.orders.lettuces, layout: plan_of(raid.orders.layout) },
     basket: raid.orders.basket.snails,
+    replay: raid.outcome.map(outcome => replay_view(outcome.replay)),
   }
 }
 

@@ -1,7 +1,7 @@
 import tasks
-import server/scenarios
+import server/scenarios { TestClient, day, kill, move_clock, start, wait }
 import ./main
-import ./playing { fortress, raid_on, sign_up }
+import ./playing { fortress, plan_json, raid_on, sign_up }
 
 with scenarios
 
@@ -49,5 +49,103 @@ test "even at once, a player sends only three raids a night, and one to each riv
     })
 
     expect statuses.sorted() == [201, 201, 201, 409, 409] and statuses[..2] != [201, 201]
+  })
+}
+
+fn send_raid(raider: TestClient, rival: Str) -> Text {
+  "/raids/{raider.post("/raids", raid_on(rival)).text_at("raid.id")}"
+}
+
+// Returns the player's lettuces and seeds.
+fn stock(player: TestClient) -> (Int, Int) {
+  own = player.get("/garden")
+  (own.int_at("lettuces"), own.int_at("seeds"))
+}
+
+test "overnight both players get the same replay, the lettuce count and their seeds" {
+  scenarios.run(main.main, () => {
+    (ann, bo) = (sign_up("ann"), sign_up("bo"))
+    raid = send_raid(ann, "bo")
+    wait(17h + 50m)
+    expect ann.get(raid).json_at("replay") == "null" and stock(bo) == (12, 60)
+
+    wait(15m)
+    report = ann.get(raid)
+    expect report.body == bo.get(raid).body and report.int_at("replay.snails.size") == 12
+    expect report.json_at("raid.score")
+      == `{"arrivals":12,"eaten":5,"lettuces_left":7,"raider_seeds":14,"defender_seeds":2}`
+    expect stock(ann) == (12, 74) and stock(bo) == (7, 62)
+  })
+}
+
+test "a raid meets the bed as it stood, whether it's been fortified or cleared since" {
+  scenarios.run(main.main, () => {
+    (ann, bo, cy) = (sign_up("ann"), sign_up("bo"), sign_up("cy"))
+    on_bare_bed = send_raid(ann, "bo")
+    expect bo.put("/garden/layout", fortress()).status() == 200
+    on_fortress = send_raid(cy, "bo")
+    expect bo.put("/garden/layout", plan_json("...........", "G.........L")).status() == 200
+    expect bo.put("/garden/layout", plan_json("...........", "G.........L", 1)).status() == 200
+
+    wait(day)
+    expect ann.get(on_bare_bed).int_at("raid.score.arrivals") == 12
+    expect cy.get(on_fortress).json_at("raid.score")
+      == `{"arrivals":0,"eaten":0,"lettuces_left":7,"raider_seeds":2,"defender_seeds":14}`
+  })
+}
+
+test "an absent player loses five lettuces at most, until a move of their own" {
+  scenarios.run(main.main, () => {
+    (ann, bo, cy) = (sign_up("ann"), sign_up("bo"), sign_up("cy"))
+    for _ in 0..3 {
+      for raider in [ann, cy] { _ = send_raid(raider, "bo") }
+      wait(day)
+      expect stock(bo).0 == 7 and bo.get("/garden").int_at("at_risk") == 0
+      expect bo.post("/raids", raid_on("bo")).status() == 400  // A refused move isn't a return.
+    }
+
+    _ = send_raid(bo, "cy")
+    _ = send_raid(ann, "bo")
+    wait(day)
+    expect stock(bo).0 == 2
+
+    expect bo.put("/garden/layout", plan_json("...........", "G.........L")).int_at("at_risk") == 2
+    raid = send_raid(ann, "bo")
+    wait(day)
+    expect stock(bo).0 == 0 and ann.get(raid).int_at("raid.score.eaten") == 2
+  })
+}
+
+test "a night that the server missed is played when it starts" {
+  scenarios.run(main.main, () => {
+    (ann, bo) = (sign_up("ann"), sign_up("bo"))
+    _ = send_raid(ann, "bo")
+    kill()
+    wait(3 * day)
+    start([])
+    wait(1m)
+    expect stock(ann) == (12, 74) and stock(bo) == (7, 62)
+  })
+}
+
+// `simulate` runs this many times, with a crash, a power loss or a bad disk at each step in turn.
+test "whatever fails overnight, each raid is paid once" {
+  scenarios.run(main.main, () => {
+    (ann, bo, cy) = (sign_up("ann"), sign_up("bo"), sign_up("cy"))
+    for raider in [ann, cy] { _ = send_raid(raider, "bo") }
+    wait(17h + 58m)
+    simulate(() => wait(4m))
+    wait(10m)
+    expect stock(ann) == (12, 74) and stock(cy) == (12, 74) and stock(bo) == (7, 64)
+  })
+}
+
+test "whatever fails, a raid that was acknowledged is kept, and a retry doesn't send it twice" {
+  scenarios.run(main.main, () => {
+    (ann, bo) = (sign_up("ann").with_header("idempotency-key", "k"), sign_up("bo"))
+    first = simulate(() => ann.post("/raids", raid_on("bo")))
+    if first.end is :status(201) { expect bo.get("/raids").contains(first.text_at("raid.id")) }
+    expect ann.post("/raids", raid_on("bo")).status() == 201
+    expect bo.get("/raids").int_at("raids.size") == 1
   })
 }

@@ -1,4 +1,4 @@
-// Sending raids.
+// Sending raids, and settling them when their night comes.
 import error
 import ./raid { Orders, Raid }
 import ./snails { Basket }
@@ -42,5 +42,27 @@ pub fn send(
 
   raid = Raid { orders }
   state.raids.insert(id, raid)
+  _ = state.make_move(raider, _ => {})
   raid
+}
+
+// Plays the raid out, takes the lettuces, pays both players and saves the report, all in one
+// change.
+pub fn settle(edit state: State, id: Str, now: Moment) {
+  var raid = state.raids.get(id) else panic("a raid is never removed")
+  orders = raid.orders
+  if raid.outcome is not none or now < orders.due_at { return }
+
+  var defender = state.garden_of(orders.defender)
+  outcome = orders.carry_out(defender.lettuces, defender.at_risk())
+  defender.lose(outcome.eaten)
+  defender.earn(outcome.defender_seeds)
+  state.gardens.put(orders.defender, defender)
+
+  var raider = state.garden_of(orders.raider)
+  raider.earn(outcome.raider_seeds)
+  state.gardens.put(orders.raider, raider)
+
+  raid.outcome = outcome
+  state.raids.put(id, raid)
 }

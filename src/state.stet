@@ -10,13 +10,16 @@ pub GardenIndexes is store.Indexes<Text, Garden> {
   fn add_keys(edit self, _player: Text, garden: Garden) { @name.add_unique(garden.name) }
 }
 
-pub data RaidIndexes { player: store.Index<Text>, waiting_from: store.Index<Text> }
+pub data RaidIndexes { player: store.Index<Text>, waiting_from: store.Index<Text>, due: store.Due }
 
 pub RaidIndexes is store.Indexes<Text, Raid> {
   fn add_keys(edit self, _id: Text, raid: Raid) {
     @player.add(raid.orders.raider)
     @player.add(raid.orders.defender)
-    @waiting_from.add(raid.orders.raider)
+    if raid.outcome is none {
+      @waiting_from.add(raid.orders.raider)
+      @due.add(raid.orders.due_at)
+    }
   }
 }
 
@@ -34,6 +37,16 @@ pub fn State.garden_of(self, player: Str) -> Garden {
   @gardens.get(player) else panic("a player gets a garden on joining, and never loses it")
 }
 
+// Every move that a player makes goes through here, since any of them counts as returning.
+pub inline fn State.make_move<E>(edit self, player: Str, move: fn(edit Garden) fails E) -> Garden
+    fails E {
+  var own = @garden_of(player)
+  move(edit own)
+  own.come_back()
+  @gardens.put(player, own)
+  own
+}
+
 pub fn State.player_named(self, name: Str) -> Text? {
   (player, _) = try @gardens.find(it => it.name, name)
   player
@@ -45,8 +58,27 @@ pub State is saved_state.Stored {
   fn rules(before: State, after: State, edit tx: Tx) {
     State { gardens, raids } = after  // A new table won't compile until it's listed here.
 
-    only_own = gardens.all_changes(before.gardens, (owner, _, _) => owner == tx.user_id)
-    tx.guard_rule("a player can change only their own garden", only_own)
+    // A change that's made for nobody is a night's work, which may take lettuces and give seeds.
+    only_own = gardens.all_changes(before.gardens, (owner, old_garden, new_garden) => {
+      now = new_garden else return false
+      if owner == tx.user_id { return true }
+      was = old_garden else return false
+      tx.user_id == ""
+        and now.name == was.name
+        and now.layout == was.layout
+        and now.seeds >= was.seeds
+    })
+
+    kept_only_own = tx.keeps_rule("only its owner can change a layout or spend seeds", only_own)
+    proved require kept_only_own
+
+    // A Garden's own claim keeps its lettuces within 5 of `left_with`.
+    stays_away = gardens.all_changes(before.gardens, (owner, old_garden, new_garden) => {
+      owner == tx.user_id or new_garden?.left_with == old_garden?.left_with
+    })
+
+    kept_stays_away = tx.keeps_rule("only a player's own move ends their absence", stays_away)
+    proved require kept_stays_away
 
     as_it_stood = raids.all_changes(before.raids, (_, old_raid, new_raid) => {
       orders = new_raid?.orders else return false
@@ -59,5 +91,19 @@ pub State is saved_state.Stored {
 
     kept_as_it_stood = tx.keeps_rule("a raid keeps the bed as it stood when sent", as_it_stood)
     proved require kept_as_it_stood
+
+    happens_once = raids.all_changes(before.raids, (_, old_raid, new_raid) => {
+      raid = new_raid else return false
+      if old_raid?.outcome is not none { return raid.outcome == old_raid?.outcome }
+      raid.outcome is none or tx.now >= raid.orders.due_at
+    })
+
+    kept_happens_once = tx.keeps_rule("a raid happens once, and not before its night", happens_once)
+    proved require kept_happens_once
+
+    is_paid = tx.user_id != ""
+      or gardens.total_change(before.gardens, garden => garden.seeds)
+        == raids.total_change(before.raids, raid => raid.seeds_paid())
+    tx.guard_rule("a night pays just the seeds that its reports show", is_paid)
   }
 }

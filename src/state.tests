@@ -2,11 +2,12 @@
 // would notice if a rule were weakened or removed.
 import ./layout { Layout, Patrol }
 import ./raid { Orders }
+import ./raiding
 import ./snails { Basket, Wave }
 
 // Returns whether the rules let `player` make this edit.
-fn is_allowed(before: State, player: Str, make_edit: fn(edit State)) -> Bool {
-  var after = copy before, tx = saved_state.fake_tx(player, Moment.epoch())
+fn is_allowed(before: State, player: Str, make_edit: fn(edit State), at: Duration = 0s) -> Bool {
+  var after = copy before, tx = saved_state.fake_tx(player, Moment.epoch() + at)
   make_edit(edit after)
   saved_state.run_rules(before, after, edit tx)
   tx.broken_rule is none
@@ -48,5 +49,48 @@ test "a raid keeps the bed as it stood when sent" {
   for forged in [Orders { ..orders, layout: guarded }, Orders { ..orders, lettuces: 11 }] {
     expect not is_allowed(before, "ann", state => state.raids.put("1", Raid { orders: forged }))
     expect not is_allowed(sent, "ann", state => state.raids.put("1", Raid { orders: forged }))
+  }
+}
+
+fn edit_bo(edit state: State, change: fn(edit Garden)) { _ = state.gardens.update("bo", change) }
+
+test "only its owner can change a layout or spend seeds" {
+  guarded = Layout(Layout.bare().ground, [Patrol { from: 1, to: 2 }])
+  var before = ann_and_bo()
+  edit_bo(edit before, bo => bo.lay_out(guarded) catch _ { panic("he can afford it") })
+  for player in ["bo", "ann", ""] {
+    is_cleared = is_allowed(before, player, state => {
+      edit_bo(edit state, bo => bo.lay_out(Layout.bare()) catch _ { panic("it's free") })
+    })
+
+    expect is_cleared == (player == "bo")
+    expect not is_allowed(before, player, state => state.gardens.remove("bo"))
+  }
+}
+
+test "only a player's own move ends their absence" {
+  var before = ann_and_bo()
+  edit_bo(edit before, bo => if bo.at_risk() >= 2 { bo.lose(2) })
+  for player in ["bo", "ann", ""] {
+    is_back = is_allowed(before, player, state => edit_bo(edit state, bo => bo.come_back()))
+    expect is_back == (player == "bo")
+  }
+}
+
+test "a raid happens once, not before its night, and pays what its report shows" {
+  (orders, night) = (anns_orders(), 3h)
+  var sent = ann_and_bo()
+  sent.raids.put("1", Raid { orders })
+  expect is_allowed(sent, "", state => raiding.settle(edit state, "1", orders.due_at), at: night)
+  expect not is_allowed(sent, "", state => raiding.settle(edit state, "1", orders.due_at))
+
+  unpaid = Raid { orders, outcome: orders.carry_out(12, 0) }
+  expect not is_allowed(sent, "", state => state.raids.put("1", unpaid), at: night)
+  expect not is_allowed(sent, "", state => edit_bo(edit state, bo => bo.earn(1)), at: night)
+
+  var settled = copy sent
+  raiding.settle(edit settled, "1", orders.due_at)
+  for again in [Raid { orders }, unpaid] {
+    expect not is_allowed(settled, "ann", state => state.raids.put("1", again), at: night)
   }
 }
