@@ -4,6 +4,7 @@ import server/members
 import server/saved_state { Draft }
 import server/verbs { Verbs }
 import ./garden { Garden }
+import ./nightfall
 import ./state { database }
 
 pub fn add_routes(edit router: http.Router<Text>) {
@@ -20,7 +21,7 @@ pub fn add_routes(edit router: http.Router<Text>) {
 fn join(_: Anyone<NoLimit>, request: Request) -> Response {
   login = members.login_in(request, "name")
   members.sign_up_and_log_in(request, login, database, (Draft { state, tx }, member) => {
-    state.gardens.insert(tx.user_id, Garden(member.name))
+    state.gardens.insert(tx.user_id, Garden(member.name, nightfall.next_after(tx.now)))
     http.json_of(201, member.to_member())
   })
 }

@@ -5,6 +5,7 @@ import ./layout { Layout, price_of_change }
 pub const max_lettuces = 12
 pub const starting_seeds = 60
 pub const most_lost_while_away = 5
+pub const lettuce_price = 4
 
 pub type Lettuces = Int where 0 <= it <= max_lettuces
 pub type Seeds = Int where it >= 0
@@ -15,20 +16,22 @@ pub type Garden {
   pub readonly lettuces: Lettuces,
   pub readonly seeds: Seeds,
   pub readonly left_with: Lettuces,  // the lettuces that stood after the player's last move
+  pub readonly next_harvest: Moment,
 }
   claim @left_with - most_lost_while_away <= @lettuces <= @left_with
 
 pub Garden is store.Row
 
-pub data TooFewSeeds { price: Int, seeds: Int }
+pub type Refusal = too_few_seeds(price: Int, seeds: Int) | no_room(room: Int)
 
-pub fn Garden.new(name: Str) -> Garden {
+pub fn Garden.new(name: Str, first_harvest: Moment) -> Garden {
   Garden {
     name,
     layout: Layout.bare(),
     lettuces: max_lettuces,
     seeds: starting_seeds,
     left_with: max_lettuces,
+    next_harvest: first_harvest,
   }
 }
 
@@ -55,8 +58,32 @@ pub fn Garden.lay_out(edit self, take wanted: Layout) {
     @layout == old wanted and @seeds == old @seeds - price_of_change(old @layout, old wanted)
   }
 
-  price = price_of_change(@layout, wanted)
-  if price > @seeds { fail TooFewSeeds { price, seeds: @seeds } }
-  @seeds -= price
+  @pay(price_of_change(@layout, wanted))
   @layout = wanted
+}
+
+pub fn Garden.plant(edit self, count: Lettuces) {
+  claim fails == (old @lettuces + count > max_lettuces or count * lettuce_price > old @seeds)
+  claim if fails { self == old self }
+  claim if succeeds {
+    @lettuces == old @lettuces + count and @seeds == old @seeds - count * lettuce_price
+  }
+
+  room = max_lettuces - @lettuces
+  if count > room { fail Refusal.no_room(room) }
+  @pay(count * lettuce_price)
+  @lettuces += count
+  @left_with = @lettuces
+}
+
+fn Garden.pay(edit self, price: Int) {
+  if price > @seeds { fail Refusal.too_few_seeds(price, @seeds) }
+  @seeds -= price
+}
+
+// Gathers a seed from each lettuce, once between one night and the next.
+pub fn Garden.tend(edit self, now: Moment, next_night: Moment) {
+  if now < @next_harvest { return }
+  @seeds += @lettuces
+  @next_harvest = next_night
 }

@@ -3,8 +3,9 @@ import error
 import json { Json }
 import server/http { Request, Response, SignedIn }
 import server/verbs { Verbs }
-import ./garden { Garden, TooFewSeeds }
+import ./garden { Garden, Refusal }
 import ./night
+import ./nightfall
 import ./plan { Plan, plan_of }
 import ./replay_view { ReplayView, replay_view }
 import ./snails { Basket, Wave }
@@ -13,10 +14,19 @@ import ./state { database }
 pub fn add_routes(edit router: http.Router<Text>) {
   router.read("GET /garden", show_own)
   router.write("PUT /garden/layout", lay_out)
+  router.write("POST /garden/plant", plant)
+  router.write("POST /garden/tend", tend)
   router.read("POST /garden/rehearsal", rehearse)
 }
 
-data OwnGarden is Json { name: Text, lettuces: Int, at_risk: Int, seeds: Int, layout: Plan }
+data OwnGarden is Json {
+  name: Text,
+  lettuces: Int,
+  at_risk: Int,
+  seeds: Int,
+  next_harvest: Moment,
+  layout: Plan,
+}
 
 fn own_view(own: Garden) -> OwnGarden {
   OwnGarden {
@@ -24,6 +34,7 @@ fn own_view(own: Garden) -> OwnGarden {
     lettuces: own.lettuces,
     at_risk: own.at_risk(),
     seeds: own.seeds,
+    next_harvest: own.next_harvest,
     layout: plan_of(own.layout),
   }
 }
@@ -35,19 +46,34 @@ fn show_own(caller: SignedIn<Text>, request: Request) -> OwnGarden {
 fn lay_out(caller: SignedIn<Text>, request: Request, plan: Plan) -> Response {
   wanted = plan.to_layout()
   database.write(request, caller, (state, tx) => {
-    own = state.make_move(tx.user_id, it => it.lay_out(wanted)) catch short {
-      fail cannot_afford(short)
-    }
-
+    own = state.make_move(tx.user_id, it => it.lay_out(wanted)) catch why { fail explain(why) }
     http.json_of(200, own_view(own))
   })
 }
 
-fn cannot_afford(short: TooFewSeeds) -> error.Error {
-  error.conflict(
-    "that costs {short.price} seeds, and you have {short.seeds}",
-    code: "too_few_seeds",
-  )
+type PlantCount = Int where 1 <= it <= garden.max_lettuces
+data Planting is Json { count: PlantCount }
+
+fn plant(caller: SignedIn<Text>, request: Request, wanted: Planting) -> Response {
+  database.write(request, caller, (state, tx) => {
+    own = state.make_move(tx.user_id, it => it.plant(wanted.count)) catch why { fail explain(why) }
+    http.json_of(200, own_view(own))
+  })
+}
+
+fn tend(caller: SignedIn<Text>, request: Request) -> Response {
+  database.write(request, caller, (state, tx) => {
+    own = state.make_move(tx.user_id, it => it.tend(tx.now, nightfall.next_after(tx.now)))
+    http.json_of(200, own_view(own))
+  })
+}
+
+fn explain(refusal: Refusal) -> error.Error {
+  match refusal {
+    :too_few_seeds(price, seeds) =>
+      error.conflict("that costs {price} seeds, and you have {seeds}", code: "too_few_seeds")
+    :no_room(room) => error.conflict("the patch has room for {room} more", code: "no_room")
+  }
 }
 
 data Rehearsal is Json { waves: List<Wave> }

@@ -2,7 +2,7 @@
 import tasks
 import server/access_test { Customer }
 import server/request_search
-import server/scenarios { anonymous, kill, start }
+import server/scenarios { anonymous, day, kill, start, wait }
 import ./playing { fortress, log_in, plan_json, raid_on, sign_up }
 
 fn with_server(scenario: fn()) { scenarios.run(main, scenario) }
@@ -87,11 +87,44 @@ test "a player can scout every bed, but sees nobody's seeds" with scenarios {
   })
 }
 
+test "tending gathers a seed from each lettuce, once a day" with scenarios {
+  with_server(() => {
+    (ann, bo) = (sign_up("ann"), sign_up("bo"))
+    expect bo.post("/garden/tend", "").int_at("seeds") == 60
+    expect ann.post("/raids", raid_on("bo")).status() == 201
+    wait(3 * day)
+    seeds = simulate(only: [], () => {
+      tasks.map_index(2, _ => bo.post("/garden/tend", "").int_at("seeds"))
+    })
+
+    expect seeds == [62 + 7, 62 + 7] and bo.get("/garden").int_at("at_risk") == 5
+    wait(day)
+    expect bo.post("/garden/tend", "").int_at("seeds") == 62 + 7 + 7
+  })
+}
+
+test "eaten lettuces can be replanted for seeds" with scenarios {
+  with_server(() => {
+    (ann, bo) = (sign_up("ann"), sign_up("bo"))
+    expect ann.post("/raids", raid_on("bo")).status() == 201
+    expect bo.put("/garden/layout", plan_json(".##........", "G====.....L", 3)).int_at("seeds") == 6
+    wait(day)
+    expect bo.post("/garden/plant", `{"count":0}`).status() == 400
+    expect bo.post("/garden/plant", `{"count":6}`).text_at("error") == "no_room"
+    expect bo.post("/garden/plant", `{"count":3}`).text_at("error") == "too_few_seeds"
+    own = bo.post("/garden/plant", `{"count":2}`)
+    expect own.int_at("lettuces") == 9 and own.int_at("seeds") == 0 and own.int_at("at_risk") == 5
+  })
+}
+
 // The next two tests find each route by themselves, and start from what this sets up. A customer is
 // a player with two friends, whose raids on each other nobody else may see.
 fn set_up_customer(name: Str) -> Customer {
   (owner, spare) = (sign_up(name), log_in(name))
   (friend, _) = (sign_up("{name}x"), sign_up("{name}y"))
+  expect friend.post("/raids", raid_on(name)).status() == 201
+  wait(day)
+  expect owner.post("/garden/plant", `{"count":1}`).status() == 200
   expect owner.put("/garden/layout", fortress()).status() == 200
   for kind in ["garden", "grove", "roman"] {
     waves = `{"waves":[{"kind":"KIND","count":1,"start":0}]}`.replace("KIND", kind)
@@ -99,7 +132,6 @@ fn set_up_customer(name: Str) -> Customer {
   }
 
   expect owner.post("/raids", raid_on("{name}x")).status() == 201
-  expect friend.post("/raids", raid_on(name)).status() == 201
   Customer { people: [owner], leavers: [(spare, spare.new_request("POST", "/logout", ""))] }
 }
 

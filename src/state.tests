@@ -14,13 +14,21 @@ fn is_allowed(before: State, player: Str, make_edit: fn(edit State), at: Duratio
 }
 
 test "a player can change only their own garden" {
-  expect is_allowed(State {}, "ann", state => state.gardens.put("ann", Garden("ann")))
-  expect not is_allowed(State {}, "bo", state => state.gardens.put("ann", Garden("ann")))
+  expect is_allowed(
+    State {},
+    "ann",
+    state => state.gardens.put("ann", Garden("ann", Moment.epoch())),
+  )
+  expect not is_allowed(
+    State {},
+    "bo",
+    state => state.gardens.put("ann", Garden("ann", Moment.epoch())),
+  )
 }
 
 fn ann_and_bo() -> State {
   var state = State {}
-  for name in ["ann", "bo"] { state.gardens.put(name, Garden(name)) }
+  for name in ["ann", "bo"] { state.gardens.put(name, Garden(name, Moment.epoch())) }
   state
 }
 

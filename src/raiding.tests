@@ -1,0 +1,120 @@
+import ./garden { Garden }
+import ./layout { Grounds, Layout }
+import ./snails { Wave }
+
+type Player = ann | bo | cy
+type Few = Int where 1 <= it <= 4
+type Move = raid(Player, Player, Few) | plant(Player, Few) | fence(Player) | tend(Player) | night
+
+fn snails_of(count: Few) -> Basket { Basket([Wave { kind: :garden, count, start: 0, gap: 20 }]) }
+
+// Copper on every side of the gate, which stings the first three garden snails.
+fn fenced() -> Layout {
+  var ground: Grounds = [:soil; 77]
+  for cell in [22, 34, 44] { ground[cell] = :copper }
+  Layout(ground, [])
+}
+
+// A player as the spec describes one.
+data Model {
+  lettuces: Int = 12,
+  seeds: Int = 60,
+  lost: Int = 0,
+  is_fenced: Bool = false,
+  may_gather: Bool = true,
+}
+
+data Sent { id: Text, raider: Int, defender: Int, snails: Int, bed: Model }
+
+test "the game agrees with a plain model" (moves: [Move; 40]) {
+  var state = State {}, now = Moment.epoch()
+  var models = [Model {}; 3], pending = List<Sent>()
+  for player in Player.all { state.gardens.put(player.name, Garden(player.name, now)) }
+  for turn, move in moves {
+    match move {
+      :raid(from, to, count) => {
+        (id, raider, defender) = ("{turn}", Int(from), Int(to))
+        is_allowed =
+          from != to and not pending.any(it => (it.raider, it.defender) == (raider, defender))
+        _ = send(edit state, id, from.name, to.name, snails_of(count), now, now + 24h) catch _ {
+          expect not is_allowed
+          continue
+        }
+
+        expect is_allowed
+        pending.push(Sent { id, raider, defender, snails: count, bed: models[defender] })
+        models[raider].lost = 0
+      }
+      :plant(player, count) => {
+        edit model = models[Int(player)]
+        _ = state.make_move(player.name, own => own.plant(count)) catch _ {}
+        if model.lettuces + count <= 12 and model.seeds >= 4 * count {
+          model = Model {
+            ..model,
+            lettuces: model.lettuces + count,
+            seeds: model.seeds - 4 * count,
+            lost: 0,
+          }
+        }
+      }
+      :fence(player) => {
+        edit model = models[Int(player)]
+        (wanted, price) = if model.is_fenced { (Layout.bare(), 0) } else { (fenced(), 9) }
+        _ = state.make_move(player.name, own => own.lay_out(wanted)) catch _ {}
+        if model.seeds >= price {
+          model = Model {
+            ..model,
+            is_fenced: not model.is_fenced,
+            seeds: model.seeds - price,
+            lost: 0,
+          }
+        }
+      }
+      :tend(player) => {
+        edit model = models[Int(player)]
+        _ = state.make_move(player.name, own => own.tend(now, now + 24h))
+        if model.may_gather { model.seeds += model.lettuces }
+        model = Model { ..model, may_gather: false, lost: 0 }
+      }
+      :night => {
+        now += 24h
+        for edit model in models { model.may_gather = true }
+        for sent in pending {
+          for _ in 0..2 { settle(edit state, sent.id, now) }  // The second does nothing.
+          arrivals = if sent.bed.is_fenced { max(sent.snails - 3, 0) } else { sent.snails }
+          models[sent.raider].seeds += 2 + arrivals
+          edit victim = models[sent.defender]
+          victim.seeds += 2 + sent.snails - arrivals
+          for _ in 0..min(arrivals, sent.bed.lettuces) {
+            if victim.lettuces == 0 or victim.lost == 5 { break }
+            victim.lettuces -= 1
+            victim.lost += 1
+          }
+        }
+
+        pending.clear()
+      }
+    }
+
+    for player in Player.all {
+      (own, model) = (state.garden_of(player.name), models[Int(player)])
+      expect (own.lettuces, own.seeds) == (model.lettuces, model.seeds)
+    }
+  }
+}
+
+test "lettuces that are planted after a raid is sent are safe from it" {
+  var state = State {}, now = Moment.epoch()
+  swarm = Basket([Wave { kind: :garden, count: 12, start: 0 }])
+  for name in ["ann", "bo"] { state.gardens.put(name, Garden(name, now)) }
+  for id in ["1", "2"] {
+    _ = send(edit state, id, "ann", "bo", swarm, now, now)
+    settle(edit state, id, now)
+    _ = state.make_move("bo", _ => {})
+  }
+
+  expect send(edit state, "3", "ann", "bo", swarm, now, now).orders.lettuces == 2
+  _ = state.make_move("bo", own => own.plant(10))
+  settle(edit state, "3", now)
+  expect state.garden_of("bo").lettuces == 10
+}
