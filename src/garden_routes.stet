@@ -3,6 +3,7 @@ import error
 import json { Json }
 import server/http { Request, Response, SignedIn }
 import server/verbs { Verbs }
+import ./film { film }
 import ./garden { Garden, Refusal }
 import ./night
 import ./nightfall
@@ -17,6 +18,7 @@ pub fn add_routes(edit router: http.Router<Text>) {
   router.write("POST /garden/plant", plant)
   router.write("POST /garden/tend", tend)
   router.read("POST /garden/rehearsal", rehearse)
+  router.read("POST /garden/rehearsal/film", film_rehearsal)
 }
 
 data OwnGarden is Json {
@@ -83,5 +85,13 @@ fn rehearse(caller: SignedIn<Text>, request: Request, wanted: Rehearsal) -> Repl
   basket = Basket(wanted.waves)
   database.read(request, state => {
     replay_view(night.play(state.garden_of(caller.id).layout, basket))
+  })
+}
+
+fn film_rehearsal(caller: SignedIn<Text>, request: Request, wanted: Rehearsal) -> Response {
+  basket = Basket(wanted.waves)
+  database.read(request, state => {
+    bed = state.garden_of(caller.id).layout
+    http.text(200, film(bed, night.play(bed, basket)))
   })
 }

@@ -66,6 +66,7 @@ test "a rehearsal shows how your bed would fare, and costs nothing" with scenari
     replay = ann.post("/garden/rehearsal", waves)
     expect replay.int_at("arrivals") == 0 and replay.text_at("snails.0.fate") == "stung"
     expect replay.json_at("snails.0.steps.3") == `{"tick":15,"x":3,"y":3}`
+    expect ann.post("/garden/rehearsal/film", waves).contains("0 of 2 reached the lettuce")
     expect ann.post("/garden/rehearsal", `{"waves":[]}`).text_at("error") == "bad_waves"
     expect ann.get("/garden").body == before
   })
@@ -129,6 +130,7 @@ fn set_up_customer(name: Str) -> Customer {
   for kind in ["garden", "grove", "roman"] {
     waves = `{"waves":[{"kind":"KIND","count":1,"start":0}]}`.replace("KIND", kind)
     expect owner.post("/garden/rehearsal", waves).status() == 200
+    expect owner.post("/garden/rehearsal/film", waves).status() == 200
   }
 
   expect owner.post("/raids", raid_on("{name}x")).status() == 201

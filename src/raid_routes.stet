@@ -5,6 +5,7 @@ import server/http { Request, Response, SignedIn }
 import server/jobs
 import server/saved_state { Tx }
 import server/verbs { Verbs }
+import ./film { film }
 import ./nightfall
 import ./plan { Plan, plan_of }
 import ./raid { Raid }
@@ -18,6 +19,7 @@ pub fn add_routes(edit router: http.Router<Text>) {
   router.write("POST /raids", send)
   router.read("GET /raids", list)
   router.read("GET /raids/:id", show)
+  router.read("GET /raids/:id/film", show_film)
   router.background(() => jobs.when_due(database, state => state.raids.times(it => it.due), settle))
 }
 
@@ -91,6 +93,14 @@ fn list(caller: SignedIn<Text>, request: Request, paging: Paging) -> Raids {
 
 fn show(caller: SignedIn<Text>, request: Request, id: Str) -> Report {
   database.read(request, state => report(state, id, raid_for(state, caller.id, id)))
+}
+
+fn show_film(caller: SignedIn<Text>, request: Request, id: Str) -> Response {
+  database.read(request, state => {
+    raid = raid_for(state, caller.id, id)
+    outcome = raid.outcome else fail error.conflict("the night hasn't come yet", code: "not_yet")
+    http.text(200, film(raid.orders.layout, outcome.replay))
+  })
 }
 
 // Other people's raids get 404, as if they didn't exist.

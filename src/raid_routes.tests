@@ -19,7 +19,8 @@ test "a raid waits for the night, and only its two players can see it" {
       expect player.get("/raids").json_at("raids") == "[{sent.json_at("raid")}]"
     }
 
-    expect cy.get("/raids/{id}").status() == 404 and cy.get("/raids").int_at("raids.size") == 0
+    for path in ["/raids/{id}", "/raids/{id}/film"] { expect cy.get(path).status() == 404 }
+    expect cy.get("/raids").int_at("raids.size") == 0
   })
 }
 
@@ -68,6 +69,7 @@ test "overnight both players get the same replay, the lettuce count and their se
     raid = send_raid(ann, "bo")
     wait(17h + 50m)
     expect ann.get(raid).json_at("replay") == "null" and stock(bo) == (12, 60)
+    expect ann.get("{raid}/film").text_at("error") == "not_yet"
 
     wait(15m)
     report = ann.get(raid)
@@ -75,6 +77,7 @@ test "overnight both players get the same replay, the lettuce count and their se
     expect report.json_at("raid.score")
       == `{"arrivals":12,"eaten":5,"lettuces_left":7,"raider_seeds":14,"defender_seeds":2}`
     expect stock(ann) == (12, 74) and stock(bo) == (7, 62)
+    expect bo.get("{raid}/film").body.ends_with("12 of 12 reached the lettuce.\n")
   })
 }
 
