@@ -30,11 +30,6 @@ pub data Outcome {
 
 pub data Raid { orders: Orders, outcome: Outcome? = none }
 
-pub fn Raid.seeds_paid(self) -> Int {
-  outcome = @outcome else return 0
-  outcome.raider_seeds + outcome.defender_seeds
-}
-
 // `at_risk` is how many of the defender's `standing` lettuces may be eaten. Nothing else about
 // their garden as it is now is passed in, so nothing else can sway the night.
 pub fn Orders.carry_out(self, standing: Lettuces, at_risk: Lettuces) -> Outcome {

@@ -1,6 +1,7 @@
 // Sending raids, and settling them when their night comes.
 import error
-import ./raid { Orders, Raid }
+import ./night
+import ./raid { Orders, Outcome, Raid }
 import ./snails { Basket }
 import ./state { State }
 
@@ -49,6 +50,16 @@ pub fn send(
 // Plays the raid out, takes the lettuces, pays both players and saves the report, all in one
 // change.
 pub fn settle(edit state: State, id: Str, now: Moment) {
+  claim if (old state).raids.row(id) is some(sent)
+      and sent.outcome is none
+      and now >= sent.orders.due_at {
+    state.raids.row(id)?.outcome is some(outcome)
+      and outcome.replay == night.play(sent.orders.layout, sent.orders.basket)
+      and outcome.eaten <= min(outcome.replay.arrivals(), sent.orders.lettuces)
+      and (sent.orders.raider == sent.orders.defender
+        or has_happened(old state, state, sent.orders, outcome))
+  }
+
   var raid = state.raids.get(id) else panic("a raid is never removed")
   orders = raid.orders
   if raid.outcome is not none or now < orders.due_at { return }
@@ -65,4 +76,18 @@ pub fn settle(edit state: State, id: Str, now: Moment) {
 
   raid.outcome = outcome
   state.raids.put(id, raid)
+}
+
+// Whether each player's garden has changed by just what the report says. `send` refuses a raid on
+// one's own bed, so these are two gardens.
+spec fn has_happened(before: State, after: State, orders: Orders, outcome: Outcome) -> Bool {
+  before.gardens.row(orders.raider) is some(raider_was)
+    and before.gardens.row(orders.defender) is some(defender_was)
+    and after.gardens.row(orders.raider) is some(raider)
+    and after.gardens.row(orders.defender) is some(defender)
+    and raider.seeds == raider_was.seeds + outcome.raider_seeds
+    and raider.lettuces == raider_was.lettuces
+    and defender.seeds == defender_was.seeds + outcome.defender_seeds
+    and defender.lettuces == defender_was.lettuces - outcome.eaten
+    and defender.lettuces == outcome.lettuces_left
 }

@@ -74,7 +74,9 @@ pub State is saved_state.Stored {
 
     // A Garden's own claim keeps its lettuces within 5 of `left_with`.
     stays_away = gardens.all_changes(before.gardens, (owner, old_garden, new_garden) => {
-      owner == tx.user_id or new_garden?.left_with == old_garden?.left_with
+      if owner == tx.user_id { return true }
+      (some(was), some(now)) = (old_garden, new_garden) else return false
+      now.left_with == was.left_with and now.lettuces <= was.lettuces
     })
 
     kept_stays_away = tx.keeps_rule("only a player's own move ends their absence", stays_away)
@@ -101,9 +103,12 @@ pub State is saved_state.Stored {
     kept_happens_once = tx.keeps_rule("a raid happens once, and not before its night", happens_once)
     proved require kept_happens_once
 
-    is_paid = tx.user_id != ""
-      or gardens.total_change(before.gardens, garden => garden.seeds)
-        == raids.total_change(before.raids, raid => raid.seeds_paid())
-    tx.guard_rule("a night pays just the seeds that its reports show", is_paid)
+    // A player's own move may spend or gather seeds, if it changes no report.
+    reported = raids.total_change(before.raids, raid => raid.outcome?.raider_seeds else 0)
+      + raids.total_change(before.raids, raid => raid.outcome?.defender_seeds else 0)
+    is_paid = (gardens.has(tx.user_id) and reported == 0)
+      or gardens.total_change(before.gardens, garden => garden.seeds) == reported
+    kept_is_paid = tx.keeps_rule("a night pays just the seeds that its reports show", is_paid)
+    proved require kept_is_paid
   }
 }

@@ -93,7 +93,10 @@ test "a raid happens once, not before its night, and pays what its report shows"
   expect not is_allowed(sent, "", state => raiding.settle(edit state, "1", orders.due_at))
 
   unpaid = Raid { orders, outcome: orders.carry_out(12, 0) }
-  expect not is_allowed(sent, "", state => state.raids.put("1", unpaid), at: night)
+  for player in ["", "ann"] {
+    expect not is_allowed(sent, player, state => state.raids.put("1", unpaid), at: night)
+  }
+
   expect not is_allowed(sent, "", state => edit_bo(edit state, bo => bo.earn(1)), at: night)
 
   var settled = copy sent
