@@ -1,36 +1,72 @@
-// Runs the built server, for what a simulation can't show: real sockets and files.
-// PROGRAM is the program's path, PORT is a free port, and URL is its address.
+// Plays a real night on the built server, with the slowest bed and a full basket, and kills it
+// while the raids wait. PROGRAM is the program's path, PORT is a free port, and URL is its address.
 import exec
 import json { Json }
 import settings
+import tasks
+import time
 import unix
 import web
 
 data Login is Json { name: Text, password: Text }
 data Joined is Json { token: Text }
-data Garden is Json { name: Text, lettuces: Int, seeds: Int }
+data Garden is Json { lettuces: Int, seeds: Int }
+data Score { arrivals: Int, eaten: Int }
+data Summary { id: Text, score: Score? }
+data Raids is Json { raids: List<Summary> }
+
+const raider_count = 10
+const maze = `{"rows":["......#=...","..##.#.=#=.","#=.#.=.#..#","G#..#.#..#L","..#..#=.#..","...#.#.#...",".....#....."],"ducks":[]}`
+const swarm = `{"rival":"bo","waves":[{"kind":"roman","count":1,"start":0},{"kind":"garden","count":9,"start":180}]}`
 
 // Starts the server, and waits until it says that it's ready.
-fn start() -> exec.Child {
+fn start(nightfall: Moment) -> exec.Child {
   program = settings.program("PROGRAM") else panic("PROGRAM isn't set")
-  options = exec.Start { output: :pipe, error: :inherit, overrides: exec.any_environment() }
+  options = exec.Start {
+    output: :pipe,
+    error: :inherit,
+    env: [exec.Variable { name: "NIGHTFALL", value: "{time.time_of_day(nightfall)}" }],
+    overrides: exec.any_environment(),
+  }
+
   :started(server) = exec.start(program, options) else panic("the server didn't start")
   if Exec.stream(server, :output)?.next() is none { panic("the server didn't start") }
   server
 }
 
-fn main() {
+fn join(name: Str) -> web.Client {
   url = settings.url("URL") else panic("URL isn't set")
-  var api = web.Client { site: web.site(url) }, server = start()
-  login = Login { name: "ann", password: "a long password" }
-  token = api.post_json<Joined>("/join", json.encode(login)).token
-  api.auth = web.bearer_from_secret(copy token, url)
-  garden = api.get_json<Garden>("/garden")
+  var player = web.Client { site: web.site(url) }
+  login = json.encode(Login { name, password: "a long password" })
+  player.auth = web.bearer_from_secret(player.post_json<Joined>("/join", login).token, url)
+  player
+}
 
-  // The garden is really on the disk.
+fn main() {
+  // Hashing passwords is slow, so the night is set only once everyone has joined.
+  var server = start(Clock.now())
+  bo = join("bo")
+  _ = bo.request("/garden/layout", web.Request { method: "PUT", body: :json(maze) })
+  var raiders = List<web.Client>()
+  for i in 0..raider_count { raiders.push(join("raider{i}")) }
+
   _ = exec.stop(server, :kill, 0s)
-  server = start()
-  if api.get_json<Garden>("/garden") != garden { panic("the garden is lost") }
+  nightfall = Clock.now() + 15s
+  server = start(nightfall)
+  for raider in raiders { _ = raider.post("/raids", :json(swarm)) }
+
+  _ = exec.stop(server, :kill, 0s)
+  server = start(nightfall)
+  while bo.get_json<Raids>("/raids").raids.count(raid => raid.score is not none) < raider_count {
+    if Clock.now() > nightfall + 30s { panic("the raids didn't all happen") }
+    _ = tasks.sleep(250ms)
+  }
+
+  raids = bo.get_json<Raids>("/raids").raids
+  if raids.any(raid => raid.score?.arrivals != some(10)) { panic("a snail didn't arrive") }
+  if raids.sum(raid => raid.score?.eaten else 0) != 5 { panic("5 lettuces weren't eaten") }
+  if bo.get_json<Garden>("/garden").lettuces != 7 { panic("7 lettuces aren't left") }
+  _ = bo.get("/raids/{raids[0].id}/film")
 
   // On Windows, :term is a kill.
   stopped = exec.stop(server, :term, 10s)
