@@ -9,6 +9,8 @@ SPEC.md is a brief. These are the choices in it that the owner is likeliest to w
   raid. Logging in or looking isn't, so a player can read what happened before they're at risk again.
 - **Is the lettuce part of the bed that a raid meets?** Yes, so what's planted afterward is safe from
   that raid. But a lettuce is eaten only once, so a raid may find that another got there first.
+- **How long are replays kept?** For good, in memory, at about 10 KB a raid. That suits a circle of
+  friends, but a large public server would have to expire them or keep them on disk.
 
 ## Rules that must always hold
 1. No saved bed shuts the snails out, and no bed with a way to the lettuce is refused for lacking one.
@@ -17,3 +19,18 @@ SPEC.md is a brief. These are the choices in it that the owner is likeliest to w
 4. A raid happens once, and not before its night. We both get the same replay, and our seeds.
 5. Only I can change my layout or spend my seeds, and I can't spend more than I have.
 6. Every snail takes its cheapest path, and slime never makes a path harder.
+
+## Other rules
+- Taking a piece away is free, and brings no refund. Moving one, or changing a duck's patrol or its
+  direction, costs as much as a new one.
+- A patrol is part of one row or column. It may cross copper and other patrols, but not edging, the
+  gate or the lettuce. A duck starts at `from`, and keeps walking as it swallows.
+- Slime doesn't dry during a raid, and no raid finds another's.
+- In each tick the snails move, oldest first, then one may pass the gate, and then each duck takes the
+  oldest snail in its cell. Between equally cheap paths the choice is always the same.
+- A raid can't be called off, and its defender can see it as soon as it's sent.
+- A raid is due at the first nightfall after it's sent. One that the server missed happens when it
+  starts again, and its losses count toward the absence that the defender is in by then.
+- Seeds go by the snails that arrived, even if there was no lettuce left for them to eat.
+- A player's first harvest is after their first night. Missed harvests don't pile up.
+- A rival's name has to be written as `GET /gardens` shows it, in the same case.
