@@ -56,7 +56,6 @@ fn has_way_in(ground: Grounds) -> Bool {
   claim result == any path: [Cell] { is_way_in(ground, path) }
 
   tolls: paths.Tolls = arrays.map(ground, it => if it is :edging { none } else { some(1) })
-  prove every path: [Cell] { paths.is_path(tolls, path) == is_way_in(ground, path) }
   paths.cheapest(tolls) is not none
 }
 

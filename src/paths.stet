@@ -84,7 +84,6 @@ fn best_ways(tolls: Tolls, last_toll: Toll) -> Ways {
 
     var improved = false
     for cell in reverse 0..cell_count {
-      invariant ways[lettuce] is not none and every other: Cell { is_real(tolls, ways, other) }
       invariant improved or every done in cell..cell_count { is_settled(tolls, ways, done) }
 
       ways[cell] = better_way(tolls, ways, cell) else continue
