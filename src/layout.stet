@@ -1,5 +1,4 @@
 // How a bed is laid out, which layouts are allowed, and what a change costs.
-import arrays
 import server/store
 import ./grid { Cell, cell_count, column_of, gate, lettuce, row_of, touch }
 import ./paths
@@ -55,7 +54,11 @@ pub spec fn is_way_in(ground: Grounds, path: [Cell]) -> Bool {
 fn has_way_in(ground: Grounds) -> Bool {
   claim result == any path: [Cell] { is_way_in(ground, path) }
 
-  tolls: paths.Tolls = arrays.map(ground, it => if it is :edging { none } else { some(1) })
+  var tolls: paths.Tolls = [none; cell_count]
+  for cell in 0..cell_count {
+    tolls[cell] = if ground[cell] is :edging { none } else { some(1) }
+  }
+
   paths.cheapest(tolls) is not none
 }
 
