@@ -2,7 +2,7 @@
 import tasks
 import server/access_test { Customer }
 import server/request_search
-import server/scenarios { anonymous, day, kill, start, wait }
+import server/scenarios { anonymous, day, kill, move_clock, start, wait }
 import ./playing { fortress, log_in, plan_json, raid_on, sign_up }
 
 fn with_server(scenario: fn()) { scenarios.run(main, scenario) }
@@ -104,6 +104,15 @@ test "tending gathers a seed from each lettuce, once a day" with scenarios {
   })
 }
 
+test "two requests at once gather one harvest" with scenarios {
+  with_server(() => {
+    ann = sign_up("ann")
+    move_clock(day)
+    _ = simulate(only: [], () => tasks.map_index(2, _ => ann.post("/garden/tend", "")))
+    expect ann.get("/garden").int_at("seeds") == 72
+  })
+}
+
 test "eaten lettuces can be replanted for seeds" with scenarios {
   with_server(() => {
     (ann, bo) = (sign_up("ann"), sign_up("bo"))
@@ -147,5 +156,6 @@ test "each route keeps players apart" with scenarios {
 
 // This fails if a generated request breaks a rule in state.stet, causes a panic or gets a 500.
 test "no sequence of requests breaks a rule" (seed: request_search.Seed) with scenarios {
+  set_time_limit(5m)
   request_search.run(with_server, seed, set_up_customer)
 }

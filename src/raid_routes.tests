@@ -1,5 +1,5 @@
 import tasks
-import server/scenarios { TestClient, day, kill, move_clock, start, wait }
+import server/scenarios { TestClient, day, kill, start, wait }
 import ./main
 import ./playing { fortress, plan_json, raid_on, sign_up }
 
@@ -133,11 +133,13 @@ test "a night that the server missed is played when it starts" {
 
 // `simulate` runs this many times, with a crash, a power loss or a bad disk at each step in turn.
 test "whatever fails overnight, each raid is paid once" {
-  scenarios.run(main.main, () => {
+  set_time_limit(120s)
+  scenarios.run(main.main, settings: ["NIGHTFALL=09:01"], () => {
     (ann, bo, cy) = (sign_up("ann"), sign_up("bo"), sign_up("cy"))
     for raider in [ann, cy] { _ = send_raid(raider, "bo") }
-    wait(17h + 58m)
-    simulate(() => wait(4m))
+    wait(57s)
+    expect stock(bo) == (12, 60)
+    simulate(() => wait(4s))
     wait(10m)
     expect stock(ann) == (12, 74) and stock(cy) == (12, 74) and stock(bo) == (7, 64)
   })
