@@ -1,4 +1,6 @@
+import random
 import ./layout { Ground }
+import ./night_model { plain_night }
 import ./plan { Plan }
 import ./snails { Wave }
 
@@ -48,6 +50,43 @@ test "a duck takes every straggler, but a bunch gets past while it swallows" {
   expect play(bed, Basket([Wave { kind: :garden, count: 2, start: 0, gap: 30 }])).arrivals() == 0
   expect play(bed, Basket([Wave { kind: :garden, count: 12, start: 0 }])).arrivals() > 6
   expect fates(bed, [one(:roman, 0), one(:garden, 100)]) == [:swallowed, :reached_lettuce]
+}
+
+test "a duck takes the oldest snail in its cell, and two ducks take one each" {
+  duck = Patrol { from: 35, to: 36 }
+  three = Basket([Wave { kind: :garden, count: 3, start: 0 }])  // All meet the duck at tick 12.
+  (ducks, taken) = each((1, [true, false, false]), (2, [true, true, false]))
+  replay = play(corridor("G.........L", List.filled(ducks, duck)), three)
+  expect replay.tracks.map(track => track.fate is :swallowed and track.ended == 12) == taken
+}
+
+test "a duck swallows a garden snail in 6 ticks, a grove snail in 12, and a Roman one all night" {
+  bed = corridor("G.........L", [Patrol { from: 35, to: 36 }])
+  (kind, meals) =
+    each((Kind.garden, [12, 18][..]), (Kind.grove, [8, 20][..]), (Kind.roman, [12][..]))
+  queue = Wave { kind: :garden, count: 9, start: 2, gap: 2 }
+  eaten = play(bed, Basket([one(kind, 0), queue])).tracks.filter(it => it.fate is :swallowed)
+  expect eaten.map(track => track.ended).sorted().first_items(2) == meals
+}
+
+test "a duck that took a Roman snail is still full at dawn" {
+  bed = corridor("G.........L", [Patrol { from: 35, to: 36 }])
+  last_few = Wave { kind: :garden, count: 9, start: 287 }
+  expect fates(bed, [one(:roman, 0), last_few]).count(fate => fate is :swallowed) == 1
+}
+
+test "a garden snail gives up at its first sting, a grove snail at its fourth, and a Roman never" {
+  wall = "#######...."
+  open = "..........."
+  bed = bed_of([open, open, wall, "G======...L", wall, open, open])
+  (kind, fate, ended) = each(
+    (Kind.garden, Fate.stung, 5),
+    (Kind.grove, Fate.stung, 3 + 3 * 27),
+    (Kind.roman, Fate.reached_lettuce, 4 * 5 + 6 * 8),
+  )
+
+  track = play(bed, Basket([one(kind, 0)])).tracks[0]
+  expect (track.fate, track.ended) == (fate, ended)
 }
 
 test "dawn catches a snail that sets off too late" {
@@ -159,5 +198,40 @@ test "every snail keeps to its cheapest path, at the pace that the slime allows"
       last = track.steps[track.steps.size - 1].cell
       expect bed.ducks.any(duck => duck_at(duck, Tick(track.ended)) == last)
     }
+  }
+}
+
+test "any night goes as the plain model says" (pieces: [Piece; 60], waves: [Wave; 12]) {
+  (bed, basket) = (bed_from(pieces), basket_from(waves))
+  expect play(bed, basket) == plain_night(bed, basket)
+}
+
+// Snails that are drawn from the whole night seldom meet each other or a duck. These set off close
+// together, over copper and through patrols that lie across their way.
+fn busy_night(edit rng: random.Rng) -> (Layout, Basket) {
+  var bed = corridor("G.........L")
+  for _ in 0..12 {
+    var ground = copy bed.ground, ducks = copy bed.ducks
+    cell = Cell(23 + rng.below(9) + 11 * rng.below(3))
+    reach = (1 + rng.below(4)) * [1, -1, 11, -11][rng.below(4)]
+    if rng.below(2) == 0 {
+      ground[cell] = :copper
+    } else {
+      ducks.push(Patrol { from: cell, to: Cell.of(cell + reach) else continue })
+    }
+
+    bed = Layout(ground, ducks) catch _ { continue }
+  }
+
+  (first, spread) = (rng.below(2) * rng.below(240), 12 + rng.below(48))
+  waves = List.filled_by(20, _ => one(Kind.all[rng.below(3)], Tick(first + rng.below(spread))))
+  (bed, basket_from(waves))
+}
+
+test "a busy night goes as the plain model says" (seed: u64) {
+  var rng = random.new(seed)
+  for _ in 0..5 {
+    (bed, basket) = busy_night(edit rng)
+    expect play(bed, basket) == plain_night(bed, basket)
   }
 }

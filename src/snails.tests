@@ -28,5 +28,7 @@ test "each layer of slime takes a tick off soil, and a third off the dread of co
   expect levels.filter_map(slime => Kind.garden.toll(:soil, slime)) == [5, 4, 3, 2]
   expect levels.filter_map(slime => Kind.garden.toll(:copper, slime)) == [29, 20, 11, 2]
   expect levels.filter_map(slime => Kind.grove.toll(:soil, slime)) == [3, 2, 1, 1]
+  expect levels.filter_map(slime => Kind.grove.toll(:copper, slime)) == [27, 18, 9, 1]
+  expect levels.filter_map(slime => Kind.roman.toll(:soil, slime)) == [5, 4, 3, 2]
   expect levels.filter_map(slime => Kind.roman.toll(:copper, slime)) == [8, 6, 4, 2]
 }
