@@ -37,6 +37,9 @@ pub fn Garden.new(name: Str, first_harvest: Moment) -> Garden {
 
 // Returns how many more lettuces can be eaten before the player returns.
 pub fn Garden.at_risk(self) -> Lettuces {
+  // This spells out the limit, so that a slip in the constant can't move it.
+  claim @lettuces - result == max(@left_with - 5, 0)
+
   min(@lettuces, most_lost_while_away - (@left_with - @lettuces))
 }
 

@@ -10,11 +10,26 @@ import server/http
 import server/members
 import server/saved_state
 import ./accounts
+import ./garden
 import ./garden_routes
 import ./nightfall
 import ./raid_routes
+import ./raiding
 import ./rival_routes
 import ./state { database }
+
+// Only tending, planting, saving a layout or sending a raid counts as returning. A new route that
+// should count too has to be listed here.
+claim never uses garden.Garden.come_back except [state.State.make_move]
+claim never uses garden.Garden.plant except [garden_routes.plant]
+claim never uses garden.Garden.new except [accounts.join]
+
+claim never uses state.State.make_move except [
+  garden_routes.tend,
+  garden_routes.plant,
+  garden_routes.lay_out,
+  raiding.send,
+]
 
 fn add_routes(edit router: http.Router<Text>) {
   accounts.add_routes(edit router)

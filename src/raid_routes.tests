@@ -1,7 +1,7 @@
 import tasks
 import server/scenarios { TestClient, day, kill, start, wait }
 import ./main
-import ./playing { fortress, plan_json, raid_on, sign_up }
+import ./playing { fortress, full_basket, log_in, plan_json, raid_on, sign_up }
 
 with scenarios
 
@@ -116,6 +116,55 @@ test "an absent player loses five lettuces at most, until a move of their own" {
     raid = send_raid(ann, "bo")
     wait(day)
     expect stock(bo).0 == 0 and ann.get(raid).int_at("raid.score.eaten") == 2
+  })
+}
+
+// Does all that a player can do without making a move, and has every kind of move refused.
+fn hang_around(name: Str, rival: Str, raid: Str) {
+  player = log_in(name)
+  for path in ["/garden", "/gardens", "/gardens/{rival}", "/raids", raid, "{raid}/film"] {
+    expect player.get(path).status() == 200
+  }
+
+  for path in ["/garden/rehearsal", "/garden/rehearsal/film"] {
+    expect player.post(path, full_basket).status() == 200
+  }
+
+  refusals = [
+    player.put("/garden/layout", plan_json("...##......", "G..#=.....L")),
+    player.put("/garden/layout", plan_json(".##........", "G====.....L", ducks: 3)),
+    player.post("/garden/plant", `{"count":6}`),
+    player.post("/garden/plant", `{"count":5}`),
+    player.post("/raids", raid_on(name)),
+    player.post("/raids", raid_on("nobody")),
+    player.post("/raids", `{"rival":"ann","waves":[]}`),
+  ]
+
+  expect refusals.map(reply => reply.text_at("error"))
+    == ["no_path", "too_few_seeds", "no_room", "too_few_seeds", "own_bed", "not_found", "bad_waves"]
+  expect player.post("/logout", "").status() == 204
+  expect player.get("/garden").status() == 401
+}
+
+test "logging in or out, looking, a refused move and a repeated request don't end an absence" {
+  scenarios.run(main.main, () => {
+    (ann, bo) = (sign_up("ann"), sign_up("bo"))
+    bare = plan_json("...........", "G.........L")
+    expect bo.put("/garden/layout", plan_json(".......##..", "G......=..L", 3)).status() == 200
+    repeater = bo.with_header("idempotency-key", "k")
+    expect repeater.put("/garden/layout", bare).int_at("seeds") == 15
+    raid = send_raid(ann, "bo")
+    wait(18h)
+    expect stock(bo) == (7, 17)
+
+    hang_around("bo", "ann", raid)
+    expect repeater.put("/garden/layout", bare).status() == 200
+    kill()
+    start([])
+    expect bo.get("/garden").int_at("at_risk") == 0
+    again = send_raid(ann, "bo")
+    wait(day)
+    expect stock(bo).0 == 7 and ann.get(again).int_at("raid.score.arrivals") == 12
   })
 }
 
