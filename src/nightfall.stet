@@ -3,7 +3,7 @@ import settings
 import time
 
 // The time of day, as a duration since midnight UTC.
-pub data Nightfall { after_midnight: Duration }
+pub data Nightfall { after_midnight: Duration } where 0s <= after_midnight < 24h
 
 pub fn from_settings() -> Nightfall {
   at = settings.parsed("NIGHTFALL", text => time.TimeOfDay.parse(text), "a time such as 03:00")
@@ -16,8 +16,15 @@ pub fn from_settings() -> Nightfall {
   }
 }
 
+// A Moment ends 18,000 years to each side of 1970, and there's no next night there.
+const ages = 17_000 * 365 * 24h
+
 // Returns the first nightfall that's later than `now`.
 pub fn Nightfall.after(self, now: Moment) -> Moment {
+  require Moment.epoch() - ages < now < Moment.epoch() + ages
+  claim now < result <= now + 24h
+  claim result - result.round_down(24h) == @after_midnight
+
   today = now.round_down(24h) + @after_midnight
   if today > now { today } else { today + 24h }
 }

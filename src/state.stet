@@ -103,6 +103,15 @@ pub State is saved_state.Stored {
     kept_happens_once = tx.keeps_rule("a raid happens once, and not before its night", happens_once)
     proved require kept_happens_once
 
+    // Otherwise a raid could be sent with its night already past, or never to come.
+    is_tonight = raids.all_changes(before.raids, (_, old_raid, new_raid) => {
+      (none, some(raid)) = (old_raid, new_raid) else return true
+      raid.orders.sent_at == tx.now and tx.now < raid.orders.due_at <= tx.now + 24h
+    })
+
+    kept_is_tonight = tx.keeps_rule("a new raid is due within a day", is_tonight)
+    proved require kept_is_tonight
+
     // A player's own move may spend or gather seeds, if it changes no report.
     reported = raids.total_change(before.raids, raid => raid.outcome?.raider_seeds else 0)
       + raids.total_change(before.raids, raid => raid.outcome?.defender_seeds else 0)

@@ -5,12 +5,17 @@ import ./raid { Orders }
 import ./raiding
 import ./snails { Basket, Wave }
 
-// Returns whether the rules let `player` make this edit.
-fn is_allowed(before: State, player: Str, make_edit: fn(edit State), at: Duration = 0s) -> Bool {
+// Returns the name of the first rule that `player` would break with this edit, or "" if there's
+// none.
+fn broken_by(before: State, player: Str, make_edit: fn(edit State), at: Duration = 0s) -> Text {
   var after = copy before, tx = saved_state.fake_tx(player, Moment.epoch() + at)
   make_edit(edit after)
   saved_state.run_rules(before, after, edit tx)
-  tx.broken_rule is none
+  tx.broken_rule.map(rule => "{rule.text()}") else ""
+}
+
+fn is_allowed(before: State, player: Str, make_edit: fn(edit State), at: Duration = 0s) -> Bool {
+  broken_by(before, player, make_edit, at) == ""
 }
 
 test "a player can change only their own garden" {
@@ -58,6 +63,15 @@ test "a raid keeps the bed as it stood when sent" {
     expect not is_allowed(before, "ann", state => state.raids.put("1", Raid { orders: forged }))
     expect not is_allowed(sent, "ann", state => state.raids.put("1", Raid { orders: forged }))
   }
+}
+
+test "a new raid is due within a day" {
+  (sent, due, is_fair) =
+    each((0s, 1ms, true), (0s, 24h, true), (0s, 0s, false), (0s, 24h + 1ms, false), (1h, 3h, false))
+
+  orders = Orders { ..anns_orders(), sent_at: Moment.epoch() + sent, due_at: Moment.epoch() + due }
+  expect broken_by(ann_and_bo(), "ann", state => state.raids.put("1", Raid { orders }))
+    == if is_fair { "" } else { "a new raid is due within a day" }
 }
 
 fn edit_bo(edit state: State, change: fn(edit Garden)) { _ = state.gardens.update("bo", change) }
