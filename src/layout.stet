@@ -99,15 +99,20 @@ pub fn Layout.bare() -> Layout {
 // Each piece that's in a new place is paid for. Taking one away is free, and brings no refund.
 pub fn price_of_change(before: Layout, after: Layout) -> Int {
   claim result >= 0
+  claim if before == after { result == 0 }
 
   var price = 0
   for cell, ground in after.ground {
+    invariant if before == after { price == 0 }
+
     if ground != before.ground[cell] { price += ground.price }
   }
 
   // Two ducks may share a patrol, so each old one accounts for just one new one.
   var unmatched = copy before.ducks
-  for duck in after.ducks {
+  for done, duck in after.ducks {
+    invariant if before == after { price == 0 and unmatched == after.ducks[done..] }
+
     match unmatched.find(duck) {
       some(at) => _ = unmatched.remove(at)
       none => price += duck_price

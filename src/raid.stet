@@ -30,6 +30,19 @@ pub data Outcome {
 
 pub data Raid { orders: Orders, outcome: Outcome? = none }
 
+// Returns the seeds that this raid's report gives the player.
+pub fn Raid.seeds_for(self, player: Str) -> Int {
+  outcome = @outcome else return 0
+  as_raider = if player == @orders.raider { outcome.raider_seeds } else { 0 }
+  as_defender = if player == @orders.defender { outcome.defender_seeds } else { 0 }
+  as_raider + as_defender
+}
+
+// Returns the lettuces that this raid's report takes from the player.
+pub fn Raid.eaten_from(self, player: Str) -> Lettuces {
+  if player == @orders.defender { @outcome?.eaten else 0 } else { 0 }
+}
+
 // `at_risk` is how many of the defender's `standing` lettuces may be eaten. Nothing else about
 // their garden as it is now is passed in, so nothing else can sway the night.
 pub fn Orders.carry_out(self, standing: Lettuces, at_risk: Lettuces) -> Outcome {

@@ -1,7 +1,8 @@
 // The stored data, and the rules that every change to it follows.
 import server/saved_state { Tx }
 import server/store
-import ./garden { Garden }
+import ./garden { Garden, lettuce_price, max_lettuces, starting_seeds }
+import ./layout { Layout, price_of_change }
 import ./raid { Raid }
 
 pub data GardenIndexes { name: store.Index<Text> }
@@ -112,12 +113,73 @@ pub State is saved_state.Stored {
     kept_is_tonight = tx.keeps_rule("a new raid is due within a day", is_tonight)
     proved require kept_is_tonight
 
-    // A player's own move may spend or gather seeds, if it changes no report.
-    reported = raids.total_change(before.raids, raid => raid.outcome?.raider_seeds else 0)
-      + raids.total_change(before.raids, raid => raid.outcome?.defender_seeds else 0)
-    is_paid = (gardens.has(tx.user_id) and reported == 0)
-      or gardens.total_change(before.gardens, garden => garden.seeds) == reported
-    kept_is_paid = tx.keeps_rule("a night pays just the seeds that its reports show", is_paid)
-    proved require kept_is_paid
+    starts_alike = gardens.all_changes(before.gardens, (_, old_garden, new_garden) => {
+      (none, some(now)) = (old_garden, new_garden) else return true
+      now.seeds == starting_seeds and now.lettuces == max_lettuces and now.layout == Layout.bare()
+    })
+
+    kept_starts_alike = tx.keeps_rule("every garden starts alike", starts_alike)
+    proved require kept_starts_alike
+
+    // Only a player's own move can plant.
+    none_vanish = for_each_player(before, after, (player, was, now) => {
+      count = planted(before, after, player, was, now)
+      count == 0 or (count > 0 and player == tx.user_id)
+    })
+
+    kept_none_vanish = tx.keeps_rule("a garden loses just what its reports show", none_vanish)
+    proved require kept_none_vanish
+
+    is_ripe = gardens.all_changes(before.gardens, (owner, old_garden, new_garden) => {
+      (some(was), some(now)) = (old_garden, new_garden) else return true
+      now.next_harvest == was.next_harvest
+        or (owner == tx.user_id and was.next_harvest <= tx.now < now.next_harvest)
+    })
+
+    kept_is_ripe = tx.keeps_rule("only its owner gathers a harvest, and not early", is_ripe)
+    proved require kept_is_ripe
+
+    seeds_add_up = for_each_player(before, after, (player, was, now) => {
+      won = raids.total_change(before.raids, raid => raid.seeds_for(player))
+      gathered = if now.next_harvest == was.next_harvest { 0 } else { was.lettuces }
+      spent = price_of_change(was.layout, now.layout)
+        + lettuce_price * planted(before, after, player, was, now)
+      now.seeds - was.seeds == won + gathered - spent
+    })
+
+    kept_seeds_add_up = tx.keeps_rule("each player's seeds are accounted for", seeds_add_up)
+    proved require kept_seeds_add_up
   }
+}
+
+// Tests the old and the new garden of each player whose garden or raid has changed, unless they've
+// only just joined. So it also covers a player whom a report names, but who was never paid.
+inline fn for_each_player(
+  before: State,
+  after: State,
+  rule: fn(Str, Garden, Garden) -> Bool,
+) -> Bool {
+  after.gardens.all_changes(before.gardens, (owner, _, _) => holds_for(before, after, owner, rule))
+    and after.raids.all_changes(before.raids, (_, _, raid) => {
+      orders = raid?.orders else return false
+      holds_for(before, after, orders.raider, rule)
+        and holds_for(before, after, orders.defender, rule)
+    })
+}
+
+inline fn holds_for(
+  before: State,
+  after: State,
+  player: Str,
+  rule: fn(Str, Garden, Garden) -> Bool,
+) -> Bool {
+  now = after.gardens.get(player) else return false
+  was = before.gardens.get(player) else return true
+  rule(player, was, now)
+}
+
+// Returns how many more lettuces the player has than the new reports leave them.
+inline fn planted(before: State, after: State, player: Str, was: Garden, now: Garden) -> i128 {
+  eaten = after.raids.total_change(before.raids, raid => raid.eaten_from(player))
+  eaten + now.lettuces - was.lettuces
 }

@@ -1,6 +1,6 @@
 // These tests break each rule in `State.rules` on purpose. The routes never do, so nothing else
 // would notice if a rule were weakened or removed.
-import ./layout { Layout, Patrol }
+import ./layout { Patrol }
 import ./raid { Orders }
 import ./raiding
 import ./snails { Basket, Wave }
@@ -24,11 +24,8 @@ test "a player can change only their own garden" {
     "ann",
     state => state.gardens.put("ann", Garden("ann", Moment.epoch())),
   )
-  expect not is_allowed(
-    State {},
-    "bo",
-    state => state.gardens.put("ann", Garden("ann", Moment.epoch())),
-  )
+  expect broken_by(State {}, "bo", state => state.gardens.put("ann", Garden("ann", Moment.epoch())))
+    == "only its owner can change a layout or spend seeds"
 }
 
 fn ann_and_bo() -> State {
@@ -77,6 +74,7 @@ test "a new raid is due within a day" {
 fn edit_bo(edit state: State, change: fn(edit Garden)) { _ = state.gardens.update("bo", change) }
 
 test "only its owner can change a layout or spend seeds" {
+  rule = "only its owner can change a layout or spend seeds"
   guarded = Layout(Layout.bare().ground, [Patrol { from: 1, to: 2 }])
   var before = ann_and_bo()
   edit_bo(edit before, bo => bo.lay_out(guarded) catch _ { panic("he can afford it") })
@@ -86,7 +84,14 @@ test "only its owner can change a layout or spend seeds" {
     })
 
     expect is_cleared == (player == "bo")
-    expect not is_allowed(before, player, state => state.gardens.remove("bo"))
+    expect broken_by(before, player, state => state.gardens.remove("bo")) == rule
+  }
+
+  // A fair price doesn't let anyone else buy for him.
+  for player in ["ann", ""] {
+    expect rule == broken_by(ann_and_bo(), player, state => {
+      edit_bo(edit state, bo => bo.lay_out(guarded) catch _ { panic("he can afford it") })
+    })
   }
 }
 
@@ -99,23 +104,136 @@ test "only a player's own move ends their absence" {
   }
 }
 
-test "a raid happens once, not before its night, and pays what its report shows" {
-  (orders, night) = (anns_orders(), 3h)
-  var sent = ann_and_bo()
-  sent.raids.put("1", Raid { orders })
-  expect is_allowed(sent, "", state => raiding.settle(edit state, "1", orders.due_at), at: night)
-  expect not is_allowed(sent, "", state => raiding.settle(edit state, "1", orders.due_at))
+const night = 3h
 
-  unpaid = Raid { orders, outcome: orders.carry_out(12, 0) }
-  for player in ["", "ann"] {
-    expect not is_allowed(sent, player, state => state.raids.put("1", unpaid), at: night)
-  }
+// Ann's raid on Bo is waiting, and Cy has no part in it.
+fn raid_sent() -> State {
+  var state = ann_and_bo()
+  state.gardens.put("cy", Garden("cy", Moment.epoch()))
+  state.raids.put("1", Raid { orders: anns_orders() })
+  state
+}
 
-  expect not is_allowed(sent, "", state => edit_bo(edit state, bo => bo.earn(1)), at: night)
+fn settle(edit state: State) { raiding.settle(edit state, "1", Moment.epoch() + night) }
+
+test "a raid happens once, and not before its night" {
+  (sent, orders) = (raid_sent(), anns_orders())
+  rule = "a raid happens once, and not before its night"
+  expect is_allowed(sent, "", settle, at: night)
+  expect broken_by(sent, "", settle, at: night - 1ms) == rule
 
   var settled = copy sent
-  raiding.settle(edit settled, "1", orders.due_at)
-  for again in [Raid { orders }, unpaid] {
-    expect not is_allowed(settled, "ann", state => state.raids.put("1", again), at: night)
+  settle(edit settled)
+  for again in [Raid { orders }, Raid { orders, outcome: orders.carry_out(12, 0) }] {
+    expect broken_by(settled, "ann", state => state.raids.put("1", again), at: night) == rule
   }
+}
+
+// Saves a report that gives Ann 3 seeds and Bo 2, and takes one of his lettuces. Then it does what
+// the arguments say, in place of what the report does.
+fn settle_by_hand(edit state: State, seeds: [(Str, Int)], eaten: [(Str, Int)]) {
+  orders = anns_orders()
+  state.raids.put("1", Raid { orders, outcome: orders.carry_out(12, 5) })
+  for (name, count) in seeds { _ = state.gardens.update(name, own => own.earn(count)) }
+  for (name, count) in eaten {
+    _ = state.gardens.update(name, own => if count <= own.at_risk() { own.lose(count) })
+  }
+}
+
+test "a garden loses just what its reports show" {
+  rule = "a garden loses just what its reports show"
+  pay = [("ann", 3), ("bo", 2)]
+  expect is_allowed(raid_sent(), "", state => settle_by_hand(edit state, pay, [("bo", 1)]), night)
+
+  wrong: List<List<(Str, Int)>> = [
+    [],
+    [("bo", 2)],
+    [("ann", 1)],
+    [("cy", 1)],
+    [("bo", 1), ("cy", 1)],
+  ]
+  for eaten in wrong {
+    expect broken_by(raid_sent(), "", state => settle_by_hand(edit state, pay, eaten), night)
+      == rule
+  }
+
+  // Nor can a lettuce go with no raid at all, even in a move of its owner's.
+  for player in ["", "bo"] {
+    expect broken_by(raid_sent(), player, state => {
+      edit_bo(edit state, bo => if bo.at_risk() >= 1 { bo.lose(1) })
+    }) == rule
+  }
+}
+
+test "a night pays each player just what its reports show" {
+  rule = "each player's seeds are accounted for"
+  wrong: List<List<(Str, Int)>> = [
+    [],
+    [("bo", 2)],
+    [("ann", 3)],
+    [("ann", 2), ("bo", 3)],
+    [("cy", 3), ("bo", 2)],
+    [("ann", 3), ("bo", 2), ("cy", 1)],
+  ]
+
+  for pay in wrong {
+    expect broken_by(raid_sent(), "", state => settle_by_hand(edit state, pay, [("bo", 1)]), night)
+      == rule
+  }
+
+  unpaid = Raid { orders: anns_orders(), outcome: anns_orders().carry_out(12, 0) }
+  for player in ["", "ann"] {
+    expect broken_by(raid_sent(), player, state => state.raids.put("1", unpaid), night) == rule
+  }
+}
+
+test "a move pays for what it gets, and no seed comes from nowhere" {
+  rule = "each player's seeds are accounted for"
+  var before = raid_sent()
+  settle(edit before)
+  for player in ["", "bo"] {
+    expect broken_by(before, player, state => edit_bo(edit state, bo => bo.earn(1))) == rule
+  }
+
+  guarded = Layout(Layout.bare().ground, [Patrol { from: 1, to: 2 }])
+  refund = each(0, 1)
+  expected = if refund == 0 { "" } else { rule }
+  for buys_duck in [false, true] {
+    expect expected == broken_by(before, "bo", state => edit_bo(edit state, bo => {
+      (if buys_duck { bo.lay_out(guarded) } else { bo.plant(1) }) catch _ { panic("he can pay") }
+      bo.earn(refund)
+    }))
+  }
+}
+
+test "every garden starts alike" {
+  var newcomer = Garden("di", Moment.epoch())
+  match each(0..3) {
+    0 => newcomer.earn(1)
+    1 => if newcomer.at_risk() >= 1 { newcomer.lose(1) }
+    else => {
+      newcomer.lay_out(Layout(newcomer.layout.ground, [Patrol { from: 1, to: 2 }]))
+      newcomer.earn(10)
+    }
+  }
+
+  expect broken_by(State {}, "di", state => state.gardens.put("di", newcomer))
+    == "every garden starts alike"
+}
+
+test "only its owner gathers a harvest, and not early" {
+  var before = State {}
+  before.gardens.put("bo", Garden("bo", Moment.epoch() + night))
+  (player, at, next, is_fair) = each(
+    ("bo", night, night + 24h, true),
+    ("", night, night + 24h, false),
+    ("bo", night - 1ms, night + 24h, false),
+    ("bo", night + 1h, night + 1h, false),
+  )
+
+  broken = broken_by(before, player, at: at, state => {
+    edit_bo(edit state, bo => bo.tend(Moment.epoch() + night, Moment.epoch() + next))
+  })
+
+  expect broken == if is_fair { "" } else { "only its owner gathers a harvest, and not early" }
 }
