@@ -17,6 +17,14 @@ pub fn send(
   now: Moment,
   due_at: Moment,
 ) -> Raid {
+  claim if fails { identical(state, old state) }
+  claim if succeeds {
+    state.raids.row(id) == some(result)
+      and result.outcome is none
+      and (result.orders.raider, result.orders.defender) == (raider, defender)
+      and result.orders.basket == basket
+  }
+
   if raider == defender {
     fail error.bad_request("you can't raid your own bed", code: "own_bed")
   }
@@ -50,14 +58,16 @@ pub fn send(
 // Plays the raid out, takes the lettuces, pays both players and saves the report, all in one
 // change.
 pub fn settle(edit state: State, id: Str, now: Moment) {
-  claim if (old state).raids.row(id) is some(sent)
-      and sent.outcome is none
-      and now >= sent.orders.due_at {
-    state.raids.row(id)?.outcome is some(outcome)
-      and outcome.replay == night.play(sent.orders.layout, sent.orders.basket)
-      and outcome.eaten <= min(outcome.replay.arrivals(), sent.orders.lettuces)
-      and (sent.orders.raider == sent.orders.defender
-        or has_happened(old state, state, sent.orders, outcome))
+  claim if (old state).raids.row(id) is some(sent) {
+    if sent.outcome is none and now >= sent.orders.due_at {
+      state.raids.row(id)?.outcome is some(outcome)
+        and outcome.replay == night.play(sent.orders.layout, sent.orders.basket)
+        and is_eaten_in_full(old state, sent.orders, outcome)
+        and (sent.orders.raider == sent.orders.defender
+          or has_happened(old state, state, sent.orders, outcome))
+    } else {
+      identical(state, old state)
+    }
   }
 
   var raid = state.raids.get(id) else panic("a raid is never removed")
@@ -76,6 +86,15 @@ pub fn settle(edit state: State, id: Str, now: Moment) {
 
   raid.outcome = outcome
   state.raids.put(id, raid)
+}
+
+// Whether each snail that arrived ate a lettuce, for as long as there was one that had stood when
+// the raid was sent, still stood, and wouldn't be the sixth to go in this absence.
+spec fn is_eaten_in_full(before: State, orders: Orders, outcome: Outcome) -> Bool {
+  bed = before.gardens.row(orders.defender) else return false
+  arrived = outcome.replay.tracks.count(track => track.fate is :reached_lettuce)
+  already_lost = bed.left_with - bed.lettuces
+  outcome.eaten == min(min(arrived, orders.lettuces), min(bed.lettuces, 5 - already_lost))
 }
 
 // Whether each player's garden has changed by just what the report says. `send` refuses a raid on

@@ -3,6 +3,7 @@ import server/saved_state { Tx }
 import server/store
 import ./garden { Garden, lettuce_price, max_lettuces, starting_seeds }
 import ./layout { Layout, price_of_change }
+import ./night
 import ./raid { Raid }
 
 pub data GardenIndexes { name: store.Index<Text> }
@@ -112,6 +113,28 @@ pub State is saved_state.Stored {
 
     kept_is_tonight = tx.keeps_rule("a new raid is due within a day", is_tonight)
     proved require kept_is_tonight
+
+    is_scored = raids.all_changes(before.raids, (_, _, new_raid) => {
+      (some(orders), some(outcome)) = (new_raid?.orders, new_raid?.outcome) else return true
+      arrivals = outcome.replay.arrivals()
+      outcome.eaten <= min(arrivals, orders.lettuces)
+        and outcome.raider_seeds == 2 + arrivals
+        and outcome.defender_seeds == 2 + outcome.replay.tracks.size - arrivals
+    })
+
+    kept_is_scored = tx.keeps_rule("a report's score follows from its replay", is_scored)
+    proved require kept_is_scored
+
+    // This one is only proved, since checking it would play each night twice.
+    if not tx.skips_proof {
+      proved require every id: Text {
+        if raids.row(id) is some(raid)
+            and raid.outcome is some(outcome)
+            and before.raids.row(id)?.outcome is none {
+          outcome.replay == night.play(raid.orders.layout, raid.orders.basket)
+        }
+      }
+    }
 
     starts_alike = gardens.all_changes(before.gardens, (_, old_garden, new_garden) => {
       (none, some(now)) = (old_garden, new_garden) else return true

@@ -1,7 +1,7 @@
 // These tests break each rule in `State.rules` on purpose. The routes never do, so nothing else
 // would notice if a rule were weakened or removed.
 import ./layout { Patrol }
-import ./raid { Orders }
+import ./raid { Orders, Outcome }
 import ./raiding
 import ./snails { Basket, Wave }
 
@@ -104,7 +104,7 @@ test "only a player's own move ends their absence" {
   }
 }
 
-const night = 3h
+const dusk = 3h
 
 // Ann's raid on Bo is waiting, and Cy has no part in it.
 fn raid_sent() -> State {
@@ -114,19 +114,32 @@ fn raid_sent() -> State {
   state
 }
 
-fn settle(edit state: State) { raiding.settle(edit state, "1", Moment.epoch() + night) }
+fn settle(edit state: State) { raiding.settle(edit state, "1", Moment.epoch() + dusk) }
 
 test "a raid happens once, and not before its night" {
   (sent, orders) = (raid_sent(), anns_orders())
   rule = "a raid happens once, and not before its night"
-  expect is_allowed(sent, "", settle, at: night)
-  expect broken_by(sent, "", settle, at: night - 1ms) == rule
+  expect is_allowed(sent, "", settle, at: dusk)
+  expect broken_by(sent, "", settle, at: dusk - 1ms) == rule
 
   var settled = copy sent
   settle(edit settled)
   for again in [Raid { orders }, Raid { orders, outcome: orders.carry_out(12, 0) }] {
-    expect broken_by(settled, "ann", state => state.raids.put("1", again), at: night) == rule
+    expect broken_by(settled, "ann", state => state.raids.put("1", again), at: dusk) == rule
   }
+}
+
+test "a report's score follows from its replay" {
+  orders = anns_orders()
+  fair = orders.carry_out(12, 5)
+  outcome = each(
+    Outcome { ..fair, eaten: 2 },
+    Outcome { ..fair, raider_seeds: 4 },
+    Outcome { ..fair, defender_seeds: 1 },
+  )
+
+  expect broken_by(raid_sent(), "", state => state.raids.put("1", Raid { orders, outcome }), dusk)
+    == "a report's score follows from its replay"
 }
 
 // Saves a report that gives Ann 3 seeds and Bo 2, and takes one of his lettuces. Then it does what
@@ -143,7 +156,7 @@ fn settle_by_hand(edit state: State, seeds: [(Str, Int)], eaten: [(Str, Int)]) {
 test "a garden loses just what its reports show" {
   rule = "a garden loses just what its reports show"
   pay = [("ann", 3), ("bo", 2)]
-  expect is_allowed(raid_sent(), "", state => settle_by_hand(edit state, pay, [("bo", 1)]), night)
+  expect is_allowed(raid_sent(), "", state => settle_by_hand(edit state, pay, [("bo", 1)]), dusk)
 
   wrong: List<List<(Str, Int)>> = [
     [],
@@ -153,8 +166,7 @@ test "a garden loses just what its reports show" {
     [("bo", 1), ("cy", 1)],
   ]
   for eaten in wrong {
-    expect broken_by(raid_sent(), "", state => settle_by_hand(edit state, pay, eaten), night)
-      == rule
+    expect broken_by(raid_sent(), "", state => settle_by_hand(edit state, pay, eaten), dusk) == rule
   }
 
   // Nor can a lettuce go with no raid at all, even in a move of its owner's.
@@ -177,13 +189,13 @@ test "a night pays each player just what its reports show" {
   ]
 
   for pay in wrong {
-    expect broken_by(raid_sent(), "", state => settle_by_hand(edit state, pay, [("bo", 1)]), night)
+    expect broken_by(raid_sent(), "", state => settle_by_hand(edit state, pay, [("bo", 1)]), dusk)
       == rule
   }
 
   unpaid = Raid { orders: anns_orders(), outcome: anns_orders().carry_out(12, 0) }
   for player in ["", "ann"] {
-    expect broken_by(raid_sent(), player, state => state.raids.put("1", unpaid), night) == rule
+    expect broken_by(raid_sent(), player, state => state.raids.put("1", unpaid), dusk) == rule
   }
 }
 
@@ -223,16 +235,16 @@ test "every garden starts alike" {
 
 test "only its owner gathers a harvest, and not early" {
   var before = State {}
-  before.gardens.put("bo", Garden("bo", Moment.epoch() + night))
+  before.gardens.put("bo", Garden("bo", Moment.epoch() + dusk))
   (player, at, next, is_fair) = each(
-    ("bo", night, night + 24h, true),
-    ("", night, night + 24h, false),
-    ("bo", night - 1ms, night + 24h, false),
-    ("bo", night + 1h, night + 1h, false),
+    ("bo", dusk, dusk + 24h, true),
+    ("", dusk, dusk + 24h, false),
+    ("bo", dusk - 1ms, dusk + 24h, false),
+    ("bo", dusk + 1h, dusk + 1h, false),
   )
 
   broken = broken_by(before, player, at: at, state => {
-    edit_bo(edit state, bo => bo.tend(Moment.epoch() + night, Moment.epoch() + next))
+    edit_bo(edit state, bo => bo.tend(Moment.epoch() + dusk, Moment.epoch() + next))
   })
 
   expect broken == if is_fair { "" } else { "only its owner gathers a harvest, and not early" }
