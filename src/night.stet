@@ -1,4 +1,6 @@
 // Plays out one night: a basket of snails against a layout. Nothing here is left to chance.
+part night_rules, proofs/night
+
 import ./grid { Cell, cell_count, lettuce }
 import ./layout { Grounds, Layout, Patrol }
 import ./paths { Tolls }
@@ -49,8 +51,8 @@ fn tolls_for(kind: Kind, ground: Grounds, trails: Trails) -> Tolls {
 }
 
 // A snail that has passed the gate. Until something else happens to it, its track says that dawn
-// will catch it.
-type Crawler { track: Track, path: List<Cell>, grit: Int, moves_at: Int }
+// will catch it. `found` is the slime that there was when it picked its path.
+type Crawler { track: Track, path: List<Cell>, grit: Int, moves_at: Int, found: ProofOnly<Trails> }
 
 fn Crawler.is_crawling(self) -> Bool { @track.fate is :caught_by_dawn }
 
@@ -67,6 +69,11 @@ fn Crawler.leave_slime(self, edit trails: Trails) {
 
 // Moves into the next cell of the path.
 fn Crawler.advance(edit self, ground: Grounds, edit trails: Trails, tick: Tick) {
+  proved require @is_crawling() and @is_on_course(tick)
+  claim @is_on_course(tick) and @track.steps.size > 0
+  claim has_grown(old self, self, tick) and has_slimed(old self, self, old trails, trails, tick)
+  claim if (old self).track.steps.is_empty() { @track.steps[0].tick == tick }
+
   if not @track.steps.is_empty() { @leave_slime(edit trails) }
   cell = @path[@track.steps.size]
   @track.steps.push(Step { tick, cell })
@@ -88,34 +95,81 @@ fn set_off(snail: Snail, ground: Grounds, trails: Trails) -> Crawler {
     path: choose_path(snail.kind, ground, trails),
     grit: snail.kind.grit,
     moves_at: snail.start,
+    found: proof_only(trails),
   }
+}
+
+// Moves each snail that has had time to cross its cell, oldest first.
+fn crawl(edit crawlers: List<Crawler>, ground: Grounds, edit trails: Trails, tick: Tick) {
+  proved require is_sound(crawlers, ground, trails, tick - 1)
+  claim is_sound(crawlers, ground, trails, tick)
+  claim snails_in(tracks_of(crawlers)) == snails_in(tracks_of(old crawlers))
+
+  proof time_passes(crawlers, ground, trails, tick)
+  for snail in 0..crawlers.size {
+    invariant crawlers.size == (old crawlers).size
+    invariant snails_in(tracks_of(crawlers)) == snails_in(tracks_of(old crawlers))
+    invariant is_sound(crawlers, ground, trails, tick)
+    invariant every crawler in crawlers { start_of(crawler.track) < tick }
+
+    if crawlers[snail].is_crawling() and crawlers[snail].moves_at == tick {
+      spec (before, old_trails) = (crawlers, trails)
+      crawlers[snail].advance(ground, edit trails, tick)
+      proof one_changed(before, crawlers, snail, ground, old_trails, trails, tick, tick)
+    }
+  }
+}
+
+fn let_in(
+  edit crawlers: List<Crawler>,
+  snail: Snail,
+  ground: Grounds,
+  edit trails: Trails,
+  tick: Tick,
+) {
+  proved require is_sound(crawlers, ground, trails, tick)
+  claim is_sound(crawlers, ground, trails, tick)
+  claim snails_in(tracks_of(crawlers)) == snails_in(tracks_of(old crawlers)) + [(snail.kind, tick)]
+
+  var crawler = set_off(snail, ground, trails)
+  crawler.advance(ground, edit trails, tick)
+  proof one_added(crawlers, crawler, ground, old trails, trails, tick)
+  crawlers.push(crawler)
 }
 
 // In each tick the snails move, oldest first, then one may pass the gate, and then the ducks peck.
 pub fn play(bed: Layout, basket: Basket) -> Replay {
+  claim snails_in(result.tracks) == let_in_before(basket, dawn)
+  claim every snail, track in result.tracks {
+    took_a_cheapest_path(track, bed.ground, result.tracks[..snail])
+      and (track.fate is :reached_lettuce) == (track.steps.last()?.cell == some(lettuce))
+  }
+
   var trails: Trails = [0; cell_count], crawlers = List<Crawler>()
   var hungry_at = List.filled(bed.ducks.size, 0)
   for tick in 0..dawn {
-    for edit crawler in crawlers {
-      if crawler.is_crawling() and crawler.moves_at == tick {
-        crawler.advance(bed.ground, edit trails, tick)
-      }
-    }
+    invariant is_sound(crawlers, bed.ground, trails, tick - 1)
+    invariant snails_in(tracks_of(crawlers)) == let_in_before(basket, tick)
 
+    crawl(edit crawlers, bed.ground, edit trails, tick)
     if basket.snails.first_where(snail => snail.start == tick) is some(snail) {
-      var crawler = set_off(snail, bed.ground, trails)
-      crawler.advance(bed.ground, edit trails, tick)
-      crawlers.push(crawler)
+      let_in(edit crawlers, snail, bed.ground, edit trails, tick)
     }
 
     for duck, patrol in bed.ducks {
+      invariant is_sound(crawlers, bed.ground, trails, tick)
+      invariant snails_in(tracks_of(crawlers)) == let_in_before(basket, tick + 1)
+
       if tick < hungry_at[duck] { continue }
       beak = duck_at(patrol, tick)
-      edit prey = crawlers.first_where(it => it.is_crawling() and it.cell() == beak) else continue
-      prey.end(:swallowed, tick)
-      hungry_at[duck] = tick + prey.track.kind.mouthful
+      prey = crawlers.find_where(it => it.is_crawling() and it.cell() == beak) else continue
+      spec before = crawlers
+      crawlers[prey].end(:swallowed, tick)
+      proof one_changed(before, crawlers, prey, bed.ground, trails, trails, tick, tick + 1)
+      hungry_at[duck] = tick + crawlers[prey].track.kind.mouthful
     }
   }
 
+  proof at_dawn(crawlers, bed.ground, trails)
   Replay { tracks: crawlers.map(crawler => crawler.track) }
 }
