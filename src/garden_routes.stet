@@ -17,6 +17,9 @@ pub fn add_routes(edit router: http.Router<Text>) {
   router.write("PUT /garden/layout", lay_out)
   router.write("POST /garden/plant", plant)
   router.write("POST /garden/tend", tend)
+}
+
+pub fn add_rehearsal_routes(edit router: http.Router<Text>) {
   router.read("POST /garden/rehearsal", rehearse)
   router.read("POST /garden/rehearsal/film", film_rehearsal)
 }

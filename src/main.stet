@@ -32,6 +32,12 @@ claim never uses state.State.make_move except [
 ]
 
 fn add_routes(edit router: http.Router<Text>) {
+  add_game_routes(edit router)
+  garden_routes.add_rehearsal_routes(edit router)
+}
+
+// A new route goes here, where main.tests searches it for leaks.
+fn add_game_routes(edit router: http.Router<Text>) {
   accounts.add_routes(edit router)
   garden_routes.add_routes(edit router)
   rival_routes.add_routes(edit router)

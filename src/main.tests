@@ -2,7 +2,8 @@
 import tasks
 import server/access_test { Customer }
 import server/request_search
-import server/scenarios { anonymous, day, kill, move_clock, start, wait }
+import server/scenarios { TestClient, anonymous, day, kill, move_clock, start, wait }
+import server/two_worlds
 import ./playing { fortress, log_in, plan_json, raid_on, sign_up }
 
 fn with_server(scenario: fn()) { scenarios.run(main, scenario) }
@@ -124,6 +125,88 @@ test "eaten lettuces can be replanted for seeds" with scenarios {
     expect bo.post("/garden/plant", `{"count":3}`).text_at("error") == "too_few_seeds"
     own = bo.post("/garden/plant", `{"count":2}`)
     expect own.int_at("lettuces") == 9 and own.int_at("seeds") == 0 and own.int_at("at_risk") == 5
+  })
+}
+
+// `two_worlds` tries each number of every reply in each input. A rehearsal answers with new numbers
+// every time, so it never finishes with those two routes, which read only the caller's own layout.
+fn without_rehearsals(scenario: fn()) {
+  scenarios.run(() => {
+    serve_game_routes() catch _ { return 1 }
+    0
+  }, scenario)
+}
+
+fn serve_game_routes() {
+  night = nightfall.from_settings()
+  with saved_state.Store = database.open(), settings.Given = settings.give(night) {
+    http.serve(
+      "127.0.0.1",
+      scenarios.port,
+      http.Config {},
+      sign_in,
+      http.coded_errors,
+      add_game_routes,
+      store: database.upkeep(),
+    )
+  }
+}
+
+// Returns Ann and Cy, on the morning after Cy raided Ann, and Bo raided Cy.
+fn after_a_night() -> (TestClient, TestClient) {
+  (ann, bo, cy) = (sign_up("ann"), sign_up("bo"), sign_up("cy"))
+  expect cy.post("/raids", raid_on("ann")).status() == 201
+  expect bo.post("/raids", raid_on("cy")).status() == 201
+  wait(18h)
+  (ann, cy)
+}
+
+fn make_moves(player: TestClient) {
+  expect player.post("/garden/plant", `{"count":1}`).status() == 200
+  expect player.put("/garden/layout", fortress()).status() == 200
+  for rival in ["ann", "bo"] { expect player.post("/raids", raid_on(rival)).status() == 201 }
+}
+
+// Each of these plays a scene with and without a secret, and has Cy try every route in both.
+test "a third player can't tell that a raid was sent" with scenarios {
+  set_time_limit(2m)
+  two_worlds.run(without_rehearsals, worlds => {
+    (ann, cy) = after_a_night()
+    _ = worlds.secretly(owner: ann, outsiders: [cy, anonymous()], () => {
+      ann.post("/raids", raid_on("bo"))
+    })
+
+    make_moves(cy)
+    worlds.also_get(["/raids?limit=1", "/raids?limit=2"])
+  })
+}
+
+// Everyone may see how many lettuces are left, so both of these raids eat five.
+test "a third player learns nothing of a night but the lettuce count" with scenarios {
+  set_time_limit(2m)
+  two_worlds.run(without_rehearsals, worlds => {
+    (ann, cy) = after_a_night()
+    groves = `{"rival":"bo","waves":[{"kind":"grove","count":5,"start":0}]}`
+    _ = worlds.secretly_either(
+      owner: ann,
+      outsiders: [cy],
+      () => ann.post("/raids", raid_on("bo")),
+      () => ann.post("/raids", groves),
+    )
+
+    wait(day)
+    expect cy.get("/gardens/bo").int_at("lettuces") == 7
+    make_moves(cy)
+  })
+}
+
+test "a rival can't tell by daylight that a player has come back and gathered seeds"
+    with scenarios {
+  set_time_limit(2m)
+  two_worlds.run(without_rehearsals, worlds => {
+    (ann, cy) = after_a_night()
+    _ = worlds.secretly(owner: ann, outsiders: [cy], () => ann.post("/garden/tend", ""))
+    make_moves(cy)
   })
 }
 

@@ -63,6 +63,35 @@ fn stock(player: TestClient) -> (Int, Int) {
   (own.int_at("lettuces"), own.int_at("seeds"))
 }
 
+test "the list has all of a player's raids, newest first, and no cursor leads to anyone else's" {
+  scenarios.run(main.main, () => {
+    (ann, bo, cy) = (sign_up("ann"), sign_up("bo"), sign_up("cy"))
+    first = send_raid(ann, "bo")
+    settled = send_raid(bo, "cy")
+    wait(day)
+    others = send_raid(cy, "bo")
+    received = send_raid(cy, "ann")
+    last = send_raid(ann, "cy")
+    expect raids_listed(ann) == [last, received, first]
+    expect raids_listed(bo) == [others, settled, first]
+    expect raids_listed(cy) == [last, received, others, settled]
+
+    page = ann.get("/raids?from={bo.get("/raids?limit=1").text_at("next")}")
+    for raid in [settled, others] { expect not page.contains(raid.trim_prefix("/raids/")) }
+  })
+}
+
+// Reads the player's list a page at a time.
+fn raids_listed(player: TestClient) -> List<Text> {
+  var found = List<Text>(), from = ""
+  loop {
+    page = player.get("/raids?limit=1&from={from}")
+    found.push("/raids/{page.text_at("raids.0.id")}")
+    if page.json_at("next") == "null" { return found }
+    from = page.text_at("next")
+  }
+}
+
 test "overnight both players get the same replay, the lettuce count and their seeds" {
   scenarios.run(main.main, () => {
     (ann, bo) = (sign_up("ann"), sign_up("bo"))
