@@ -72,6 +72,16 @@ pub fn Layout.new(ground: Grounds, take ducks: List<Patrol>) -> Layout {
     every path: [Cell] { not is_way_in(ground, path) }
   }
 
+  // So it doesn't pass by refusing everything. Where ducks may walk is left to the tests.
+  claim if ducks.is_empty() {
+    succeeds
+      == (ground[gate] is :soil
+        and ground[lettuce] is :soil
+        and ground.count(it => it == :edging) <= 20
+        and ground.count(it => it == :copper) <= 6
+        and any path: [Cell] { is_way_in(ground, path) })
+  }
+
   if ground[gate] is not :soil or ground[lettuce] is not :soil {
     fail Refusal.covers_gate_or_lettuce
   }
@@ -96,14 +106,31 @@ pub fn Layout.bare() -> Layout {
   Layout([:soil; cell_count], []) catch _ { panic("bare soil is allowed") }
 }
 
+// The price of the edging and copper that's new in the cells before `end`.
+spec fn price_of_ground(before: Grounds, after: Grounds, end: Int) -> Int {
+  if not (0 < end <= cell_count) { return 0 }
+  price_of_ground(before, after, end - 1) + match (before[end - 1], after[end - 1]) {
+    (:soil | :copper, :edging) => 1
+    (:soil | :edging, :copper) => 3
+    else => 0
+  }
+}
+
 // Each piece that's in a new place is paid for. Taking one away is free, and brings no refund.
 pub fn price_of_change(before: Layout, after: Layout) -> Int {
   claim result >= 0
   claim if before == after { result == 0 }
 
+  // A duck costs 10 if its patrol is new, and so does each that's beyond the old number.
+  spec for_ground = price_of_ground(before.ground, after.ground, cell_count)
+  claim result <= for_ground + 10 * after.ducks.size
+  claim result >= for_ground + 10 * after.ducks.count(duck => not before.ducks.has(duck))
+  claim result >= for_ground + 10 * (after.ducks.size - before.ducks.size)
+
   var price = 0
   for cell, ground in after.ground {
     invariant if before == after { price == 0 }
+    invariant price == price_of_ground(before.ground, after.ground, cell)
 
     if ground != before.ground[cell] { price += ground.price }
   }
@@ -112,6 +139,9 @@ pub fn price_of_change(before: Layout, after: Layout) -> Int {
   var unmatched = copy before.ducks
   for done, duck in after.ducks {
     invariant if before == after { price == 0 and unmatched == after.ducks[done..] }
+    invariant price == for_ground + 10 * (done - (before.ducks.size - unmatched.size))
+    invariant unmatched.size <= before.ducks.size and every it in unmatched { before.ducks.has(it) }
+    invariant price >= for_ground + 10 * after.ducks[..done].count(it => not before.ducks.has(it))
 
     match unmatched.find(duck) {
       some(at) => _ = unmatched.remove(at)
