@@ -216,6 +216,11 @@ fn set_up_customer(name: Str) -> Customer {
   (owner, spare) = (sign_up(name), log_in(name))
   (friend, _) = (sign_up("{name}x"), sign_up("{name}y"))
   expect friend.post("/raids", raid_on(name)).status() == 201
+  for (rival, kind) in [("{name}x", "grove"), ("{name}y", "roman")] {
+    raid = raid_on(rival).replace("garden", kind).replace("12", "1")
+    expect owner.post("/raids", raid).status() == 201
+  }
+
   wait(day)
   expect owner.post("/garden/plant", `{"count":1}`).status() == 200
   expect owner.put("/garden/layout", fortress()).status() == 200

@@ -53,7 +53,8 @@ test "a raid keeps the bed as it stood when sent" {
 
   var sent = copy before
   sent.raids.put("1", Raid { orders })
-  expect not is_allowed(sent, "ann", state => state.raids.remove("1"))
+  expect broken_by(sent, "ann", state => state.raids.remove("1"))
+    == "a raid keeps the bed as it stood when sent"
 
   guarded = Layout(orders.layout.ground, [Patrol { from: 1, to: 2 }])
   for forged in [Orders { ..orders, layout: guarded }, Orders { ..orders, lettuces: 11 }] {
