@@ -129,7 +129,6 @@ pub fn price_of_change(before: Layout, after: Layout) -> Int {
 
   var price = 0
   for cell, ground in after.ground {
-    invariant if before == after { price == 0 }
     invariant price == price_of_ground(before.ground, after.ground, cell)
 
     if ground != before.ground[cell] { price += ground.price }

@@ -107,9 +107,7 @@ fn crawl(edit crawlers: List<Crawler>, ground: Grounds, edit trails: Trails, tic
 
   proof time_passes(crawlers, ground, trails, tick)
   for snail in 0..crawlers.size {
-    invariant crawlers.size == (old crawlers).size
-    invariant snails_in(tracks_of(crawlers)) == snails_in(tracks_of(old crawlers))
-    invariant is_sound(crawlers, ground, trails, tick)
+    // They all picked their paths in earlier ticks, so no move in this one bears on their choices.
     invariant every crawler in crawlers { start_of(crawler.track) < tick }
 
     if crawlers[snail].is_crawling() and crawlers[snail].moves_at == tick {

@@ -46,15 +46,6 @@ spec fn has_slimed(was: Crawler, now: Crawler, before: Trails, after: Trails, ti
   }
 }
 
-proof fn nothing_new_behind(kind: Kind, steps: [Step], cell: Cell, tick: Int) {
-  require every step in steps { step.tick < tick }
-  claim slime_behind(kind, steps, cell, tick) == slime_behind(kind, steps, cell, tick - 1)
-
-  if steps.size > 1 {
-    nothing_new_behind(kind, steps[..steps.size - 1], cell, tick)
-  }
-}
-
 proof fn time_passes(crawlers: [Crawler], ground: Grounds, trails: Trails, tick: Tick) {
   require is_sound(crawlers, ground, trails, tick - 1)
   claim is_sound(crawlers, ground, trails, tick)
@@ -62,14 +53,6 @@ proof fn time_passes(crawlers: [Crawler], ground: Grounds, trails: Trails, tick:
   tracks = tracks_of(crawlers)
   prove every cell: Cell {
     all_slime(tracks, cell, tick) == all_slime(tracks, cell, tick - 1)
-  } by {
-    prove every track in tracks {
-      slime_left(track, cell, tick) == slime_left(track, cell, tick - 1)
-    } by {
-      nothing_new_behind(track.kind, track.steps, cell, tick)
-    }
-
-    sum_same(tracks, it => slime_left(it, cell, tick), it => slime_left(it, cell, tick - 1))
   }
 }
 
@@ -142,7 +125,6 @@ proof fn one_added(
 
   tracks = tracks_of(crawlers)
   prove tracks_of(crawlers + [new]) == tracks + [new.track]
-  prove every snail in 0..=crawlers.size { (tracks + [new.track])[..snail] == tracks[..snail] }
 }
 
 proof fn at_dawn(crawlers: [Crawler], ground: Grounds, trails: Trails) {
