@@ -19,6 +19,9 @@ SPEC.md is a brief. These are the choices in it that the owner is likeliest to w
 4. A raid happens once, and not before its night. We both get the same replay, and our seeds.
 5. Only I can change my layout or spend my seeds, and I can't spend more than I have.
 6. Every snail takes its cheapest path, and slime never makes a path harder.
+7. I lose a lettuce only to a raid whose report says so. My seeds come only from my reports and my
+   harvests, and go only on what I buy.
+8. Only its two players can see a raid, and only I am shown my seeds.
 
 ## Other rules
 - Taking a piece away is free, and brings no refund. Moving one, or changing a duck's patrol or its
@@ -29,6 +32,7 @@ SPEC.md is a brief. These are the choices in it that the owner is likeliest to w
 - In each tick the snails move, oldest first, then one may pass the gate, and then each duck takes the
   oldest snail in its cell. Between equally cheap paths the choice is always the same.
 - A raid can't be called off, and its defender can see it as soon as it's sent.
+- Everyone can see a bed's lettuce count, so others can tell that it was raided, but not by whom.
 - A raid is due at the first nightfall after it's sent. One that the server missed happens when it
   starts again, and its losses count toward the absence that the defender is in by then.
 - Seeds go by the snails that arrived, even if there was no lettuce left for them to eat.

@@ -88,26 +88,44 @@ one more: for the raider if it arrived, and for the defender if it didn't.
 ## What's proved, and what isn't
 
 Proved, for every input:
-- A layout is accepted only if it has a path to the lettuce, and is never refused with `no_path` if
-  it has one.
-- No route or job can save a raid with a bed other than the defender's at that moment, or alter it
-  later. Settling a raid saves the replay of that layout.
-- A garden is never more than 5 lettuces short of what it had when its owner last changed it, and
-  nobody else can move that mark.
-- A raid is settled at most once, and not before it's due. Each garden then changes by just the
-  seeds and lettuces in the report.
-- Only its owner can change a layout or lower a garden's seeds. A layout or a planting that costs
-  more than they have is refused, and changes nothing.
-- The path that a snail picks at the gate is a cheapest one, and more slime never makes a cell slower.
+- **Layouts.** One is accepted only if it has a path to the lettuce, and is never refused with
+  `no_path` if it has one. One with a path, no ducks, and no more than its share of edging and
+  copper, clear of `G` and `L`, is accepted if its owner can pay. Where ducks may walk is only tested.
+- **The bed that a raid meets.** No route or job can save a raid with a bed other than the
+  defender's at that moment, alter it later, or save a replay of any other bed or basket.
+- **Absence.** A garden is never more than 5 lettuces short of what it had when its owner last
+  changed it, and nobody else can move that mark. Only the routes for tending, planting, saving a
+  layout and sending a raid can reach `Garden.come_back` and `Garden.plant`, which move it. That
+  nothing else of the owner's does, such as a refused or repeated request, is only tested.
+- **Settling.** A raid is due within a day of being sent, and is settled at most once, and not before
+  then. Its score follows from its replay. Each snail that arrived eats a lettuce, for as long as
+  there's one that stood when the raid was sent, still stands, and is within the limit of 5.
+- **Seeds and lettuces.** Whatever the route or job, a player loses just the lettuces that their
+  reports show. Their seeds change by just what those reports give them, what they gather when a
+  harvest is due, and the price of what they plant and lay out. Only they can change their layout
+  or spend, and what costs more than they have is refused and changes nothing.
+- **Prices.** New edging costs 1 and new copper 3. A duck costs at most 10, and does cost 10 if its
+  patrol is new or there's one more duck than before. Saving the same layout again is free. That a
+  duck which is kept through a change is free is only tested.
+- **Paths.** In a replay, each snail keeps to a path that was a cheapest one for it, over the slime
+  that the earlier tracks show when it passed the gate. It counts as arrived only if it walked all of
+  the way. The snails are the basket's, one to a tick. More slime never makes a cell slower. This
+  takes each kind's numbers from the program's table, and doesn't say when a snail moves or stops.
+- **Who sees a raid.** Its two players are both given the same report. Other people's raids make no
+  difference to the report or film that you ask for, or to how it's refused, and your list has none
+  of them. This trusts the three handlers to pass on the real caller, and says nothing of timing.
 
-The proofs trust the library's store and sign-in. The rules about saved data are also checked on
-every change.
+The proofs trust the library's store and sign-in, and are about calls that return. The rules about
+saved data are also checked at run time, on every change, apart from the one that a replay is of
+the night that was sent.
 
 Only tested:
-- The night itself: that snails keep to the paths that they picked, at the right pace, and how
-  slime, stings, ducks and dawn act on them.
+- The rest of the night: the snails' pace, stings, ducks and dawn, and that it never panics. Whole
+  replays are compared with a plain model, which has its own copy of the table of snails above.
 - That every raid does get settled, at the right time of day, even through crashes and a bad disk.
-- That only its two players can see a raid, and that they see the same report.
-- Which requests count as a move, the prices, the harvest, the limits on pieces, waves and raids, and
-  reading and writing JSON and films.
+- That your list has all of your raids, in order. That no other route gives away a raid or a rival's
+  seeds is tested by comparing all that a third player is sent, with the secret and without it. That
+  leaves out the two rehearsal routes.
+- That fair requests are accepted, when the next harvest comes, the limits on ducks, waves and raids,
+  and reading and writing JSON and films.
 - That four Roman snails get at least one through any bed, so that none is unbeatable.
