@@ -148,6 +148,25 @@ test "an absent player loses five lettuces at most, until a move of their own" {
   })
 }
 
+test "two raids on a thin bed share what stood, and leave what was planted after they were sent" {
+  scenarios.run(main.main, () => {
+    (ann, bo, cy) = (sign_up("ann"), sign_up("bo"), sign_up("cy"))
+    for left in [7, 2] {
+      _ = send_raid(ann, "bo")
+      wait(day)
+      expect bo.post("/garden/tend", "").int_at("lettuces") == left
+    }
+
+    raids = [send_raid(ann, "bo"), send_raid(cy, "bo")]
+    expect bo.post("/garden/plant", `{"count":10}`).int_at("lettuces") == 12
+    kill()
+    start([])
+    wait(day)
+    expect stock(bo).0 == 10
+    expect raids.map(raid => bo.get(raid).int_at("raid.score.eaten")).sorted() == [0, 2]
+  })
+}
+
 // Does all that a player can do without making a move, and has every kind of move refused.
 fn hang_around(name: Str, rival: Str, raid: Str) {
   player = log_in(name)
