@@ -9,7 +9,10 @@ pub const lettuce_price = 4
 
 pub type Lettuces = Int where 0 <= it <= max_lettuces
 pub type Seeds = Int where it >= 0
+pub type Tally = Int where it >= 0
 
+// Snails eat the oldest lettuces first. So if they're numbered as they're planted, those up to
+// `ever_eaten` are gone, and the next `lettuces` of them stand.
 pub type Garden {
   pub readonly name: Text,
   pub readonly layout: Layout,
@@ -17,6 +20,7 @@ pub type Garden {
   pub readonly seeds: Seeds,
   pub readonly left_with: Lettuces,  // the lettuces that stood after the player's last move
   pub readonly next_harvest: Moment,
+  pub readonly ever_eaten: Tally = 0,
 }
   claim @left_with - most_lost_while_away <= @lettuces <= @left_with
 
@@ -47,6 +51,7 @@ pub fn Garden.lose(edit self, eaten: Lettuces) {
   proved require eaten <= @at_risk()
 
   @lettuces -= eaten
+  @ever_eaten += eaten
 }
 
 pub fn Garden.earn(edit self, seeds: Seeds) { @seeds += seeds }

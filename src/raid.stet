@@ -1,5 +1,5 @@
 // A raid: what was sent, and what came of it.
-import ./garden { Lettuces, Seeds }
+import ./garden { Lettuces, Seeds, Tally }
 import ./layout { Layout }
 import ./night { Replay }
 import ./snails { Basket }
@@ -7,8 +7,8 @@ import ./snails { Basket }
 // Both players get this many seeds, and each snail then earns one more for one side or the other.
 const seeds_for_playing = 2
 
-// Everything that's fixed when a raid is sent. `layout` and `lettuces` are the defender's, as they
-// stood then.
+// Everything that's fixed when a raid is sent. `layout`, `lettuces` and `ever_eaten` are the
+// defender's, as they stood then.
 pub data Orders {
   raider: Text,
   defender: Text,
@@ -17,6 +17,7 @@ pub data Orders {
   layout: Layout,
   lettuces: Lettuces,
   basket: Basket,
+  ever_eaten: Tally = 0,
 }
 
 // The replay is saved, so that a later change to the game can't rewrite an old night.

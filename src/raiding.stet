@@ -47,6 +47,7 @@ pub fn send(
     layout: bed.layout,
     lettuces: bed.lettuces,
     basket,
+    ever_eaten: bed.ever_eaten,
   }
 
   raid = Raid { orders }
@@ -94,7 +95,9 @@ spec fn is_eaten_in_full(before: State, orders: Orders, outcome: Outcome) -> Boo
   bed = before.gardens.row(orders.defender) else return false
   arrived = outcome.replay.tracks.count(track => track.fate is :reached_lettuce)
   already_lost = bed.left_with - bed.lettuces
-  outcome.eaten == min(min(arrived, orders.lettuces), min(bed.lettuces, 5 - already_lost))
+  newest_met = orders.ever_eaten + orders.lettuces
+  still_standing = min(max(newest_met - bed.ever_eaten, 0), bed.lettuces)
+  outcome.eaten == min(min(arrived, still_standing), 5 - already_lost)
 }
 
 // Whether each player's garden has changed by just what the report says. `send` refuses a raid on

@@ -4,7 +4,15 @@ import ./snails { Wave }
 
 type Player = ann | bo | cy
 type Few = Int where 1 <= it <= 4
-type Move = raid(Player, Player, Few) | plant(Player, Few) | fence(Player) | tend(Player) | night
+
+// Raids may be settled late, or out of order. In a `slow_night` only the newest is, for now.
+type Move =
+  | raid(Player, Player, Few)
+  | plant(Player, Few)
+  | fence(Player)
+  | tend(Player)
+  | night
+  | slow_night
 
 fn snails_of(count: Few) -> Basket { Basket([Wave { kind: :garden, count, start: 0, gap: 20 }]) }
 
@@ -15,21 +23,36 @@ fn fenced() -> Layout {
   Layout(ground, [])
 }
 
-// A player as the spec describes one.
+fn garden_with(name: Str, lettuces: Int) -> Garden {
+  var own = Garden(name, Moment.epoch())
+  while own.lettuces > lettuces and own.at_risk() >= 1 {
+    own.lose(1)
+    own.come_back()
+  }
+
+  own
+}
+
+// A player as the spec describes one. Each lettuce is a plant of its own, known by the turn in
+// which it was planted, and the oldest come first.
 data Model {
-  lettuces: Int = 12,
+  lettuces: List<Int>,
   seeds: Int = 60,
   lost: Int = 0,
   is_fenced: Bool = false,
   may_gather: Bool = true,
 }
 
-data Sent { id: Text, raider: Int, defender: Int, snails: Int, bed: Model }
+data Sent { turn: Int, raider: Int, defender: Int, snails: Int, bed: Model }
 
 test "the game agrees with a plain model" (moves: [Move; 40]) {
   var state = State {}, now = Moment.epoch()
-  var models = [Model {}; 3], pending = List<Sent>()
-  for player in Player.all { state.gardens.put(player.name, Garden(player.name, now)) }
+  at_first = each(12, 4, 1)  // Raids compete for the same plants only in a thin bed.
+  var models = List.filled(3, Model { lettuces: List.filled(at_first, -1) }), pending = List<Sent>()
+  for player in Player.all {
+    state.gardens.put(player.name, garden_with(player.name, at_first))
+  }
+
   for turn, move in moves {
     match move {
       :raid(from, to, count) => {
@@ -42,16 +65,16 @@ test "the game agrees with a plain model" (moves: [Move; 40]) {
         }
 
         expect is_allowed
-        pending.push(Sent { id, raider, defender, snails: count, bed: models[defender] })
+        pending.push(Sent { turn, raider, defender, snails: count, bed: models[defender] })
         models[raider].lost = 0
       }
       :plant(player, count) => {
         edit model = models[Int(player)]
         _ = state.make_move(player.name, own => own.plant(count)) catch _ {}
-        if model.lettuces + count <= 12 and model.seeds >= 4 * count {
+        if model.lettuces.size + count <= 12 and model.seeds >= 4 * count {
           model = Model {
             ..model,
-            lettuces: model.lettuces + count,
+            lettuces: model.lettuces + List.filled(count, turn),
             seeds: model.seeds - 4 * count,
             lost: 0,
           }
@@ -73,32 +96,31 @@ test "the game agrees with a plain model" (moves: [Move; 40]) {
       :tend(player) => {
         edit model = models[Int(player)]
         _ = state.make_move(player.name, own => own.tend(now, now + 24h))
-        if model.may_gather { model.seeds += model.lettuces }
+        if model.may_gather { model.seeds += model.lettuces.size }
         model = Model { ..model, may_gather: false, lost: 0 }
       }
-      :night => {
+      :night | :slow_night => {
         now += 24h
         for edit model in models { model.may_gather = true }
-        for sent in pending {
-          for _ in 0..2 { settle(edit state, sent.id, now) }  // The second does nothing.
+        for sent in pending.split_off(if move is :night { 0 } else { max(pending.size - 1, 0) }) {
+          for _ in 0..2 { settle(edit state, "{sent.turn}", now) }  // The second does nothing.
           arrivals = if sent.bed.is_fenced { max(sent.snails - 3, 0) } else { sent.snails }
           models[sent.raider].seeds += 2 + arrivals
           edit victim = models[sent.defender]
           victim.seeds += 2 + sent.snails - arrivals
-          for _ in 0..min(arrivals, sent.bed.lettuces) {
-            if victim.lettuces == 0 or victim.lost == 5 { break }
-            victim.lettuces -= 1
+          for _ in 0..arrivals {
+            if victim.lost == 5 { break }
+            meal = victim.lettuces.find_where(planted_in => planted_in < sent.turn) else break
+            _ = victim.lettuces.remove(meal)
             victim.lost += 1
           }
         }
-
-        pending.clear()
       }
     }
 
     for player in Player.all {
       (own, model) = (state.garden_of(player.name), models[Int(player)])
-      expect (own.lettuces, own.seeds) == (model.lettuces, model.seeds)
+      expect (own.lettuces, own.seeds) == (model.lettuces.size, model.seeds)
     }
   }
 }

@@ -91,6 +91,7 @@ pub State is saved_state.Stored {
       orders.raider == tx.user_id
         and orders.layout == bed.layout
         and orders.lettuces == bed.lettuces
+        and orders.ever_eaten == bed.ever_eaten
     })
 
     kept_as_it_stood = tx.keeps_rule("a raid keeps the bed as it stood when sent", as_it_stood)
@@ -152,6 +153,26 @@ pub State is saved_state.Stored {
 
     kept_none_vanish = tx.keeps_rule("a garden loses just what its reports show", none_vanish)
     proved require kept_none_vanish
+
+    // The next rule tells old lettuces from new by this tally.
+    is_tallied = for_each_player(before, after, (player, was, now) => {
+      eaten = raids.total_change(before.raids, raid => raid.eaten_from(player))
+      now.ever_eaten - was.ever_eaten == eaten
+    })
+
+    kept_is_tallied = tx.keeps_rule("a garden tallies each lettuce that's eaten", is_tallied)
+    proved require kept_is_tallied
+
+    // The last lettuce to be eaten has to be one that the raid met.
+    spares_new = raids.all_changes(before.raids, (_, old_raid, new_raid) => {
+      (none, some(raid)) = (old_raid?.outcome, new_raid) else return true
+      if raid.eaten_from(raid.orders.defender) == 0 { return true }
+      bed = gardens.get(raid.orders.defender) else return false
+      bed.ever_eaten <= raid.orders.ever_eaten + raid.orders.lettuces
+    })
+
+    kept_spares_new = tx.keeps_rule("a raid eats nothing planted after it was sent", spares_new)
+    proved require kept_spares_new
 
     is_ripe = gardens.all_changes(before.gardens, (owner, old_garden, new_garden) => {
       (some(was), some(now)) = (old_garden, new_garden) else return true

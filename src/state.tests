@@ -57,7 +57,11 @@ test "a raid keeps the bed as it stood when sent" {
     == "a raid keeps the bed as it stood when sent"
 
   guarded = Layout(orders.layout.ground, [Patrol { from: 1, to: 2 }])
-  for forged in [Orders { ..orders, layout: guarded }, Orders { ..orders, lettuces: 11 }] {
+  for forged in [
+    Orders { ..orders, layout: guarded },
+    Orders { ..orders, lettuces: 11 },
+    Orders { ..orders, ever_eaten: 1 },
+  ] {
     expect not is_allowed(before, "ann", state => state.raids.put("1", Raid { orders: forged }))
     expect not is_allowed(sent, "ann", state => state.raids.put("1", Raid { orders: forged }))
   }
@@ -176,6 +180,30 @@ test "a garden loses just what its reports show" {
       edit_bo(edit state, bo => if bo.at_risk() >= 1 { bo.lose(1) })
     }) == rule
   }
+}
+
+// Puts a new lettuce in place of each of Bo's `count` oldest.
+fn replant_bo(edit state: State, count: Int) {
+  for _ in 0..count {
+    edit_bo(edit state, bo => if bo.at_risk() >= 1 {
+      bo.lose(1)
+      bo.plant(1) catch _ { panic("he can pay") }
+    })
+  }
+}
+
+test "a garden tallies each lettuce that's eaten" {
+  expect broken_by(raid_sent(), "bo", state => replant_bo(edit state, 1))
+    == "a garden tallies each lettuce that's eaten"
+}
+
+test "a raid eats nothing planted after it was sent" {
+  (replanted, broken) = each((11, ""), (12, "a raid eats nothing planted after it was sent"))
+  var before = raid_sent()
+  replant_bo(edit before, replanted)
+  expect broken == broken_by(before, "", at: dusk, state => {
+    settle_by_hand(edit state, [("ann", 3), ("bo", 2)], [("bo", 1)])
+  })
 }
 
 test "a night pays each player just what its reports show" {
