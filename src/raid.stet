@@ -44,19 +44,27 @@ pub fn Raid.eaten_from(self, player: Str) -> Lettuces {
   if player == @orders.defender { @outcome?.eaten else 0 } else { 0 }
 }
 
-// `at_risk` is how many of the defender's `standing` lettuces may be eaten. Nothing else about
+// Returns how many of the lettuces that this raid met are left, now that the defender's tally is
+// `ever_eaten`. Other raids may have got there first.
+pub fn Orders.lettuces_to_find(self, ever_eaten: Tally) -> Lettuces {
+  require ever_eaten >= @ever_eaten
+
+  max(@lettuces - (ever_eaten - @ever_eaten), 0)
+}
+
+// `edible` is how many of the defender's `standing` lettuces this raid may eat. Nothing else about
 // their garden as it is now is passed in, so nothing else can sway the night.
-pub fn Orders.carry_out(self, standing: Lettuces, at_risk: Lettuces) -> Outcome {
-  require at_risk <= standing
+pub fn Orders.carry_out(self, standing: Lettuces, edible: Lettuces) -> Outcome {
+  require edible <= standing
   claim result.replay == night.play(@layout, @basket)
-  claim result.eaten == min(result.replay.arrivals(), min(@lettuces, at_risk))
+  claim result.eaten == min(result.replay.arrivals(), edible)
   claim result.lettuces_left == standing - result.eaten
   claim result.raider_seeds == 2 + result.replay.arrivals()
   claim result.defender_seeds == 2 + result.replay.tracks.size - result.replay.arrivals()
 
   replay = night.play(@layout, @basket)
   arrivals = replay.arrivals()
-  eaten = min(arrivals, min(@lettuces, at_risk))
+  eaten = min(arrivals, edible)
   Outcome {
     eaten,
     lettuces_left: standing - eaten,

@@ -76,7 +76,8 @@ pub fn settle(edit state: State, id: Str, now: Moment) {
   if raid.outcome is not none or now < orders.due_at { return }
 
   var defender = state.garden_of(orders.defender)
-  outcome = orders.carry_out(defender.lettuces, defender.at_risk())
+  edible = min(orders.lettuces_to_find(defender.ever_eaten), defender.at_risk())
+  outcome = orders.carry_out(defender.lettuces, edible)
   defender.lose(outcome.eaten)
   defender.earn(outcome.defender_seeds)
   state.gardens.put(orders.defender, defender)
