@@ -110,6 +110,25 @@ test "overnight both players get the same replay, the lettuce count and their se
   })
 }
 
+// The access test can't judge these three routes, since their replies have nobody's name in them.
+test "a finished film is only for its two players, and a rehearsal is only of your own bed" {
+  scenarios.run(main.main, () => {
+    (ann, bo, cy) = (sign_up("ann"), sign_up("bo"), sign_up("cy"))
+    rehearsals = ["/garden/rehearsal", "/garden/rehearsal/film"]
+    on_bare_bed = rehearsals.map(path => cy.post(path, full_basket).body)
+    expect bo.put("/garden/layout", fortress()).status() == 200
+    film = "{send_raid(ann, "bo")}/film"
+    wait(day)
+
+    expect [ann, bo, cy].map(player => player.get(film).status()) == [200, 200, 404]
+    expect bo.post("/garden/rehearsal/film", full_basket).body == ann.get(film).body
+    expect bo.post("/garden/rehearsal", full_basket).int_at("arrivals") == 0
+    for player in [ann, cy] {
+      expect rehearsals.map(path => player.post(path, full_basket).body) == on_bare_bed
+    }
+  })
+}
+
 test "a raid meets the bed as it stood, whether it's been fortified or cleared since" {
   scenarios.run(main.main, () => {
     (ann, bo, cy) = (sign_up("ann"), sign_up("bo"), sign_up("cy"))
