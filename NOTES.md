@@ -4,9 +4,17 @@
 SPEC.md is a brief. These are the choices in it that the owner is likeliest to want otherwise.
 
 - **Who is a friend?** A server is one circle of friends. Anyone who can reach it may join, see
-  every bed and raid it. There are no invitations, and no way to leave or to block someone.
+  every bed and raid it. There are no invitations, and no way to leave or to block someone. So a
+  player can also earn seeds by raiding second accounts of their own.
+- **Should a player's requests be limited?** They aren't. Each write with a new `idempotency-key` is
+  remembered for a day, at about 500 bytes, so one player with a script can take 2 MB of memory a
+  second. Once it's full, everyone's moves are refused. That matters if strangers can reach the server.
 - **What is returning?** Any move that's accepted: tending, planting, saving a layout or sending a
   raid. Logging in or looking isn't, so a player can read what happened before they're at risk again.
+- **Should a move wait for last night's raids?** It doesn't. They're settled within moments of
+  nightfall or a restart, but up to a minute after a failing disk recovers. A move in that time comes
+  first, so a player who was safe can lose 5 more to a raid that was due while they were away. A
+  raid that's late also still counts as one of its sender's three.
 - **Is the lettuce part of the bed that a raid meets?** Yes, so what's planted afterward is safe from
   that raid. But a lettuce is eaten only once, so a raid may find that another got there first.
 - **How long are replays kept?** For good, in memory, at about 10 KB a raid. That suits a circle of
@@ -14,7 +22,8 @@ SPEC.md is a brief. These are the choices in it that the owner is likeliest to w
 
 ## Rules that must always hold
 1. No saved bed shuts the snails out, and no bed with a way to the lettuce is refused for lacking one.
-2. My raid meets the bed as it stood when I sent it, whatever its owner does afterward.
+2. My raid meets the bed as it stood when I sent it, whatever its owner does afterward. It eats
+   nothing that was planted since.
 3. However long I'm away, and however many raid me, I lose at most 5 lettuces before I return.
 4. A raid happens once, and not before its night. We both get the same replay, and our seeds.
 5. Only I can change my layout or spend my seeds, and I can't spend more than I have.
@@ -35,6 +44,8 @@ SPEC.md is a brief. These are the choices in it that the owner is likeliest to w
 - Everyone can see a bed's lettuce count, so others can tell that it was raided, but not by whom.
 - A raid is due at the first nightfall after it's sent. One that the server missed happens when it
   starts again, and its losses count toward the absence that the defender is in by then.
+- Snails eat the oldest lettuces first. One night's raids are usually settled in the order that they
+  were sent, but not always.
 - Seeds go by the snails that arrived, even if there was no lettuce left for them to eat.
 - A player's first harvest is after their first night. Missed harvests don't pile up.
 - A rival's name has to be written as `GET /gardens` shows it, in the same case.

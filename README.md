@@ -81,9 +81,10 @@ It gives no thought to ducks or stings. It slimes a cell as it leaves it, or giv
 layer, up to 3, takes a tick off the cell (down to 1), and a third off copper's extra. So a snail
 that waits has an easier path, but a tight bunch gets past a duck.
 
-**In the morning** each snail that arrived has eaten a lettuce. But you can lose only 5 between one
-move of yours and the next, however long you're away. Both players get 2 seeds, and each snail earns
-one more: for the raider if it arrived, and for the defender if it didn't.
+**In the morning** each snail that arrived has eaten a lettuce, if any that stood when its raid was
+sent was left. But you can lose only 5 between one move of yours and the next, however long you're
+away. Both players get 2 seeds, and each snail earns one more: for the raider if it arrived, and for
+the defender if it didn't.
 
 ## What's proved, and what isn't
 
@@ -92,7 +93,8 @@ Proved, for every input:
   `no_path` if it has one. One with a path, no ducks, and no more than its share of edging and
   copper, clear of `G` and `L`, is accepted if its owner can pay. Where ducks may walk is only tested.
 - **The bed that a raid meets.** No route or job can save a raid with a bed other than the
-  defender's at that moment, alter it later, or save a replay of any other bed or basket.
+  defender's at that moment, alter it later, or save a replay of any other bed or basket. Nor can
+  one let a raid eat a lettuce that was planted after it was sent.
 - **Absence.** A garden is never more than 5 lettuces short of what it had when its owner last
   changed it, and nobody else can move that mark. Only the routes for tending, planting, saving a
   layout and sending a raid can reach `Garden.come_back` and `Garden.plant`, which move it. That
@@ -110,7 +112,8 @@ Proved, for every input:
 - **Paths.** In a replay, each snail keeps to a path that was a cheapest one for it, over the slime
   that the earlier tracks show when it passed the gate. It counts as arrived only if it walked all of
   the way. The snails are the basket's, one to a tick. More slime never makes a cell slower. This
-  takes each kind's numbers from the program's table, and doesn't say when a snail moves or stops.
+  takes the program's word for the ticks that each cell costs, and doesn't say when a snail moves or
+  stops.
 - **Who sees a raid.** Its two players are both given the same report. Other people's raids make no
   difference to the report or film that you ask for, or to how it's refused, and your list has none
   of them. This trusts the three handlers to pass on the real caller, and says nothing of timing.
@@ -125,7 +128,9 @@ Only tested:
 - That every raid does get settled, at the right time of day, even through crashes and a bad disk.
 - That your list has all of your raids, in order. That no other route gives away a raid or a rival's
   seeds is tested by comparing all that a third player is sent, with the secret and without it. That
-  leaves out the two rehearsal routes.
-- That fair requests are accepted, when the next harvest comes, the limits on ducks, waves and raids,
-  and reading and writing JSON and films.
+  leaves out the two rehearsal routes, which have a simpler test.
+- That a raid goes to the rival that you named, with the snails that your waves describe, and that
+  the reports and films show what was saved.
+- That fair requests are accepted, that a lettuce costs 4, that there's just one harvest between
+  nights, the limits on ducks, waves and raids, and reading and writing JSON.
 - That four Roman snails get at least one through any bed, so that none is unbeatable.
