@@ -3,22 +3,10 @@
 ## Open questions
 SPEC.md is a brief. These are the choices in it that the owner is likeliest to want otherwise.
 
-- **Who is a friend?** A server is one circle of friends. Anyone who can reach it may join, see
-  every bed and raid it. There are no invitations, and no way to leave or to block someone. So a
-  player can also earn seeds by raiding second accounts of their own.
-- **Should a player's requests be limited?** They aren't. Each write with a new `idempotency-key` is
-  remembered for a day, at about 500 bytes, so one player with a script can take 2 MB of memory a
-  second. Once it's full, everyone's moves are refused. That matters if strangers can reach the server.
-- **What is returning?** Any move that's accepted: tending, planting, saving a layout or sending a
-  raid. Logging in or looking isn't, so a player can read what happened before they're at risk again.
 - **Should a move wait for last night's raids?** It doesn't. They're settled within moments of
   nightfall or a restart, but up to a minute after a failing disk recovers. A move in that time comes
   first, so a player who was safe can lose 5 more to a raid that was due while they were away. A
   raid that's late also still counts as one of its sender's three.
-- **Is the lettuce part of the bed that a raid meets?** Yes, so what's planted afterward is safe from
-  that raid. But a lettuce is eaten only once, so a raid may find that another got there first.
-- **How long are replays kept?** For good, in memory, at about 10 KB a raid. That suits a circle of
-  friends, but a large public server would have to expire them or keep them on disk.
 
 ## Rules that must always hold
 1. No saved bed shuts the snails out, and no bed with a way to the lettuce is refused for lacking one.
@@ -33,6 +21,17 @@ SPEC.md is a brief. These are the choices in it that the owner is likeliest to w
 8. Only its two players can see a raid, and only I am shown my seeds.
 
 ## Other rules
+- A server is one circle of friends. Anyone who can reach it may join, see every bed and raid it,
+  even a second account of their own. There are no invitations, and no way to leave or to block
+  someone.
+- A move is tending, planting, saving a layout or sending a raid. Any that's accepted is a return.
+  Logging in or looking isn't, so a player can read what happened before they're at risk again.
+- The lettuce is part of the bed that a raid meets. But a lettuce is eaten only once, so a raid may
+  find that another got there first.
+- Replays are kept for good, in memory, at about 10 KB a raid.
+- The game puts no limit on requests. The store remembers each write's `idempotency-key` for a day,
+  and up to 100,000 of them for a player, whose writes with a new key then get 429. When one player
+  sent 700,000, the server's memory stopped at 62 MB.
 - Taking a piece away is free, and brings no refund. Moving one, or changing a duck's patrol or its
   direction, costs as much as a new one.
 - A patrol is part of one row or column. It may cross copper and other patrols, but not edging, the
