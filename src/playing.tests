@@ -27,4 +27,20 @@ pub fn fortress() -> Text { plan_json("...##......", "G..==.....L", ducks: 2) }
 // All twelve cross a bare bed by dawn.
 pub const full_basket = `{"waves":[{"kind":"garden","count":12,"start":0,"gap":20}]}`
 
-pub fn raid_on(rival: Str) -> Text { "\{\"rival\":\"{rival}\",{full_basket[1..]}" }
+// So do these, one close behind another.
+pub const bunch = `{"waves":[{"kind":"garden","count":12,"start":0}]}`
+
+pub fn raid_on(rival: Str, waves: Str = full_basket) -> Text {
+  "\{\"rival\":\"{rival}\",{waves[1..]}"
+}
+
+// Returns the path of the raid's report.
+pub fn send_raid(raider: TestClient, rival: Str, waves: Str = full_basket) -> Text {
+  "/raids/{raider.post("/raids", raid_on(rival, waves)).text_at("raid.id")}"
+}
+
+// Returns the player's lettuces and seeds.
+pub fn stock(player: TestClient) -> (Int, Int) {
+  own = player.get("/garden")
+  (own.int_at("lettuces"), own.int_at("seeds"))
+}

@@ -1,7 +1,7 @@
 import tasks
 import server/scenarios { TestClient, day, kill, start, wait }
 import ./main
-import ./playing { fortress, full_basket, log_in, plan_json, raid_on, sign_up }
+import ./playing { fortress, full_basket, log_in, plan_json, raid_on, send_raid, sign_up, stock }
 
 with scenarios
 
@@ -51,16 +51,6 @@ test "even at once, a player sends only three raids a night, and one to each riv
 
     expect statuses.sorted() == [201, 201, 201, 409, 409] and statuses[..2] != [201, 201]
   })
-}
-
-fn send_raid(raider: TestClient, rival: Str) -> Text {
-  "/raids/{raider.post("/raids", raid_on(rival)).text_at("raid.id")}"
-}
-
-// Returns the player's lettuces and seeds.
-fn stock(player: TestClient) -> (Int, Int) {
-  own = player.get("/garden")
-  (own.int_at("lettuces"), own.int_at("seeds"))
 }
 
 test "the list has all of a player's raids, newest first, and no cursor leads to anyone else's" {

@@ -1,0 +1,125 @@
+// Moves that are made when a raid's night has fallen, and the server has yet to settle it.
+import sim
+import tasks
+import server/scenarios {
+  Call, Reply, TestClient, checkpoint, day, kill, set_disk_fault, start, wait,
+}
+import ./main
+import ./playing { bunch, raid_on, send_raid, sign_up, stock }
+
+with scenarios
+
+// Returns how long it is until the next 03:00.
+fn until_nightfall() -> Duration {
+  now = Moment.from_ms(checkpoint().at)
+  (now - 3h).round_down(day) + day + 3h - now
+}
+
+// Stops the server over nightfall, and sends `move` the moment that it's listening again.
+// `simulate` tries many orders of that and the server's own work.
+fn after_a_missed_night(move: Call) -> Reply {
+  kill()
+  wait(day)
+  sim.set_max_delay(100ms)
+  simulate(only: [], () => tasks.all(() => start([]), () => send_once_up(move)).1)
+}
+
+fn send_once_up(call: Call) -> Reply {
+  loop {
+    reply = scenarios.send_unlogged(call)
+    if reply.end is :status(_) { return reply }
+    _ = tasks.sleep(1ms)
+  }
+}
+
+fn tend(player: TestClient) -> Reply { player.post("/garden/tend", "") }
+
+// Returns the lettuces, how many of them are at risk, and the seeds.
+fn garden_in(reply: Reply) -> (Int, Int, Int) {
+  expect reply.status() == 200
+  (reply.int_at("lettuces"), reply.int_at("at_risk"), reply.int_at("seeds"))
+}
+
+// Returns Bo, who has lost all that he can while he's away, and a second raid that's waiting.
+fn raided_twice() -> (TestClient, Text) {
+  (ann, bo) = (sign_up("ann"), sign_up("bo"))
+  _ = send_raid(ann, "bo", bunch)
+  wait(day)
+  expect stock(bo) == (7, 62)
+  (bo, send_raid(ann, "bo", bunch))
+}
+
+test "a night that the server missed counts toward the absence in which it fell" {
+  scenarios.run(main.main, () => {
+    (bo, raid) = raided_twice()
+    expect garden_in(after_a_missed_night(bo.new_request("POST", "/garden/tend", ""))) == (7, 5, 71)
+    expect bo.get(raid).json_at("raid.score")
+      == `{"arrivals":12,"eaten":0,"lettuces_left":7,"raider_seeds":14,"defender_seeds":2}`
+    wait(10m)
+    expect stock(bo) == (7, 71)
+  })
+}
+
+test "so does a night on which the disk was full" {
+  scenarios.run(main.main, () => {
+    (bo, _) = raided_twice()
+    wait(until_nightfall() - 1s)
+    set_disk_fault(:full)
+    wait(1h + 1s)
+    set_disk_fault(:ok)
+
+    var reply = tend(bo)
+    for _ in 0..60 {
+      if reply.status() != 503 { break }
+      wait(1s)
+      reply = tend(bo)
+    }
+
+    expect garden_in(reply) == (7, 5, 71)
+    wait(10m)
+    expect stock(bo) == (7, 71)
+  })
+}
+
+test "a move comes first until a raid is due, and second from that moment on" {
+  scenarios.run(main.main, () => {
+    (ann, bo) = (sign_up("ann"), sign_up("bo"))
+    raid = send_raid(ann, "bo", bunch)
+    wait(until_nightfall() - 1ms)
+
+    // A call lets some time pass before it returns, so these three can't be made in turn.
+    ((early, report), on_time) = tasks.all(
+      () => tasks.all(() => tend(bo), () => bo.get(raid)),
+      () => {
+        _ = tasks.sleep(1ms)
+        tend(bo)
+      },
+    )
+
+    expect garden_in(early) == (12, 5, 60) and report.json_at("replay") == "null"
+    expect garden_in(on_time) == (7, 5, 69)
+  })
+}
+
+test "there's room to plant where last night's raid has eaten" {
+  scenarios.run(main.main, () => {
+    (ann, bo) = (sign_up("ann"), sign_up("bo"))
+    _ = send_raid(ann, "bo", bunch)
+    planted = after_a_missed_night(bo.new_request("POST", "/garden/plant", `{"count":5}`))
+    expect garden_in(planted) == (12, 5, 42)
+  })
+}
+
+test "last night's raids don't count toward tonight's three" {
+  scenarios.run(main.main, () => {
+    ann = sign_up("ann")
+    for rival in ["bo", "cy", "di"] {
+      _ = sign_up(rival)
+      _ = send_raid(ann, rival, bunch)
+    }
+
+    sent = after_a_missed_night(ann.new_request("POST", "/raids", raid_on("bo", bunch)))
+    expect sent.status() == 201 and sent.int_at("bed.lettuces") == 7
+    expect stock(ann) == (12, 102)
+  })
+}
