@@ -5,7 +5,7 @@ import server/scenarios {
   Call, Reply, TestClient, checkpoint, day, kill, set_disk_fault, start, wait,
 }
 import ./main
-import ./playing { bunch, raid_on, send_raid, sign_up, stock }
+import ./playing { bunch, fortress, plan_json, raid_on, send_raid, sign_up, stock }
 
 with scenarios
 
@@ -121,5 +121,56 @@ test "last night's raids don't count toward tonight's three" {
     sent = after_a_missed_night(ann.new_request("POST", "/raids", raid_on("bo", bunch)))
     expect sent.status() == 201 and sent.int_at("bed.lettuces") == 7
     expect stock(ann) == (12, 102)
+  })
+}
+
+type Seat = Int where 0 <= it <= 2
+type Few = Int where 1 <= it <= 5
+type Move = tend | plant(Few) | lay_out(is_fortress: Bool) | raid(Seat)
+data Turn { is_at_nightfall: Bool, player: Seat, move: Move }
+
+// Three friends, whose names are `name` and a number.
+data Circle { name: Text, players: List<TestClient> }
+
+// Each of them starts with a raid on the next.
+fn Circle.new(name: Str) -> Circle {
+  players = List.filled_by(3, seat => sign_up("{name}{seat}"))
+  for seat, player in players { _ = send_raid(player, "{name}{(seat + 1) % 3}", bunch) }
+  Circle { name, players }
+}
+
+// Returns the answer, without the names, ids and times that differ from one circle to another.
+fn Circle.play(self, turn: Turn) -> Text {
+  player = @players[turn.player]
+  reply = match turn.move {
+    :tend => tend(player)
+    :plant(count) => player.post("/garden/plant", "\{\"count\":{count}}")
+    :lay_out(true) => player.put("/garden/layout", fortress())
+    :lay_out(false) => player.put("/garden/layout", plan_json("...........", "G.........L"))
+    :raid(rival) => player.post("/raids", raid_on("{@name}{rival}", bunch))
+  }
+
+  expect reply.status() < 500
+  if reply.status() == 201 { "sent" } else { reply.body.replace(@name, "") }
+}
+
+fn Circle.gardens(self) -> List<(Int, Int, Int)> {
+  @players.map(player => garden_in(player.get("/garden")))
+}
+
+test "players who move the moment that night falls fare just as those who give it time" (
+  turns: [Turn; 8],
+) {
+  set_time_limit(120s)
+  scenarios.run(main.main, () => {
+    (prompt, patient) = (Circle("prompt"), Circle("patient"))
+    for turn in turns {
+      // The server takes up to 2 s to notice that its clock has moved.
+      if turn.is_at_nightfall { scenarios.move_clock(until_nightfall()) }
+      answer = prompt.play(turn)
+      wait(3s)
+      expect answer == patient.play(turn)
+      expect prompt.gardens() == patient.gardens()
+    }
   })
 }

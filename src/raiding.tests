@@ -5,7 +5,8 @@ import ./snails { Wave }
 type Player = ann | bo | cy
 type Few = Int where 1 <= it <= 4
 
-// Raids may be settled late, or out of order. In a `slow_night` only the newest is, for now.
+// Raids may be settled late, or out of order. In a `slow_night` only the newest is, until one of
+// another's players wants to move.
 type Move =
   | raid(Player, Player, Few)
   | plant(Player, Few)
@@ -13,6 +14,13 @@ type Move =
   | tend(Player)
   | night
   | slow_night
+
+fn Move.player(self) -> Player? {
+  match self {
+    :raid(player, _, _) | :plant(player, _) | :fence(player) | :tend(player) => player
+    :night | :slow_night => none
+  }
+}
 
 fn snails_of(count: Few) -> Basket { Basket([Wave { kind: :garden, count, start: 0, gap: 20 }]) }
 
@@ -43,7 +51,26 @@ data Model {
   may_gather: Bool = true,
 }
 
-data Sent { turn: Int, raider: Int, defender: Int, snails: Int, bed: Model }
+data Sent { turn: Int, raider: Int, defender: Int, snails: Int, bed: Model, due_at: Moment }
+
+fn Sent.holds_up(self, player: Player, now: Moment) -> Bool {
+  now >= @due_at and [@raider, @defender].has(Int(player))
+}
+
+// Settles a raid, both in the game and in the model.
+fn play_out(sent: Sent, edit state: State, edit models: List<Model>, now: Moment) {
+  for _ in 0..2 { settle(edit state, "{sent.turn}", now) }  // The second does nothing.
+  arrivals = if sent.bed.is_fenced { max(sent.snails - 3, 0) } else { sent.snails }
+  models[sent.raider].seeds += 2 + arrivals
+  edit victim = models[sent.defender]
+  victim.seeds += 2 + sent.snails - arrivals
+  for _ in 0..arrivals {
+    if victim.lost == 5 { break }
+    meal = victim.lettuces.find_where(planted_in => planted_in < sent.turn) else break
+    _ = victim.lettuces.remove(meal)
+    victim.lost += 1
+  }
+}
 
 test "the game agrees with a plain model" (moves: [Move; 40]) {
   var state = State {}, now = Moment.epoch()
@@ -54,6 +81,13 @@ test "the game agrees with a plain model" (moves: [Move; 40]) {
   }
 
   for turn, move in moves {
+    if move.player() is some(player) {
+      overdue = pending.filter(sent => sent.holds_up(player, now))
+      expect state.has_overdue_raid(player.name, now) == not overdue.is_empty()
+      for sent in overdue { play_out(sent, edit state, edit models, now) }
+      pending.retain(sent => not sent.holds_up(player, now))
+    }
+
     match move {
       :raid(from, to, count) => {
         (id, raider, defender) = ("{turn}", Int(from), Int(to))
@@ -65,7 +99,8 @@ test "the game agrees with a plain model" (moves: [Move; 40]) {
         }
 
         expect is_allowed
-        pending.push(Sent { turn, raider, defender, snails: count, bed: models[defender] })
+        bed = models[defender]
+        pending.push(Sent { turn, raider, defender, snails: count, bed, due_at: now + 24h })
         models[raider].lost = 0
       }
       :plant(player, count) => {
@@ -103,17 +138,7 @@ test "the game agrees with a plain model" (moves: [Move; 40]) {
         now += 24h
         for edit model in models { model.may_gather = true }
         for sent in pending.split_off(if move is :night { 0 } else { max(pending.size - 1, 0) }) {
-          for _ in 0..2 { settle(edit state, "{sent.turn}", now) }  // The second does nothing.
-          arrivals = if sent.bed.is_fenced { max(sent.snails - 3, 0) } else { sent.snails }
-          models[sent.raider].seeds += 2 + arrivals
-          edit victim = models[sent.defender]
-          victim.seeds += 2 + sent.snails - arrivals
-          for _ in 0..arrivals {
-            if victim.lost == 5 { break }
-            meal = victim.lettuces.find_where(planted_in => planted_in < sent.turn) else break
-            _ = victim.lettuces.remove(meal)
-            victim.lost += 1
-          }
+          play_out(sent, edit state, edit models, now)
         }
       }
     }

@@ -12,7 +12,12 @@ pub GardenIndexes is store.Indexes<Text, Garden> {
   fn add_keys(edit self, _player: Text, garden: Garden) { @name.add_unique(garden.name) }
 }
 
-pub data RaidIndexes { player: store.Index<Text>, waiting_from: store.Index<Text>, due: store.Due }
+pub data RaidIndexes {
+  player: store.Index<Text>,
+  waiting_from: store.Index<Text>,
+  unsettled: store.Index<Text>,  // by either player
+  due: store.Due,
+}
 
 pub RaidIndexes is store.Indexes<Text, Raid> {
   fn add_keys(edit self, _id: Text, raid: Raid) {
@@ -20,6 +25,8 @@ pub RaidIndexes is store.Indexes<Text, Raid> {
     @player.add(raid.orders.defender)
     if raid.outcome is none {
       @waiting_from.add(raid.orders.raider)
+      @unsettled.add(raid.orders.raider)
+      @unsettled.add(raid.orders.defender)
       @due.add(raid.orders.due_at)
     }
   }
@@ -37,6 +44,18 @@ pub const database = saved_state.Database<State>.new()
 
 pub fn State.garden_of(self, player: Str) -> Garden {
   @gardens.get(player) else panic("a player gets a garden on joining, and never loses it")
+}
+
+// Returns whether a raid that the player sent or received has had its night, and isn't yet settled.
+pub fn State.has_overdue_raid(self, player: Str, now: Moment) -> Bool {
+  claim result == any id: Text {
+    @raids.row(id) is some(raid)
+      and (raid.orders.raider == player or raid.orders.defender == player)
+      and raid.outcome is none
+      and raid.orders.due_at <= now
+  }
+
+  @raids.all_with_key(it => it.unsettled, player).any(row => row.value().orders.due_at <= now)
 }
 
 // Every move that a player makes goes through here, since any of them counts as returning.
@@ -193,6 +212,27 @@ pub State is saved_state.Stored {
 
     kept_seeds_add_up = tx.keeps_rule("each player's seeds are accounted for", seeds_add_up)
     proved require kept_seeds_add_up
+
+    // A player with an overdue raid may change nothing. They can still log in, which edits no row.
+    night_first = tx.user_id == ""
+      or not before.has_overdue_raid(tx.user_id, tx.now)
+      or (gardens.all_old_rows(before.gardens, _ => false)
+        and raids.all_changes(before.raids, (_, _, _) => false))
+
+    kept_night_first = tx.keeps_rule("a move comes after its player's overdue raids", night_first)
+    proved require kept_night_first
+
+    // An absence never ends while one of its nights has a raid left to settle.
+    if not tx.skips_proof {
+      proved require every id: Text {
+        if before.raids.row(id) is some(raid)
+            and raid.outcome is none
+            and raid.orders.due_at <= tx.now
+            and before.gardens.row(raid.orders.defender) is some(was) {
+          gardens.row(raid.orders.defender)?.left_with == some(was.left_with)
+        }
+      }
+    }
   }
 }
 

@@ -278,3 +278,29 @@ test "only its owner gathers a harvest, and not early" {
 
   expect broken == if is_fair { "" } else { "only its owner gathers a harvest, and not early" }
 }
+
+test "a move comes after its player's overdue raids" {
+  rule = "a move comes after its player's overdue raids"
+  (player, at, is_settled) =
+    (each("ann", "bo", "cy"), each(dusk - 1ms, dusk, dusk + 72h), each(false, true))
+
+  var before = raid_sent()
+  if is_settled { settle(edit before) }
+  expected = if player == "cy" or at < dusk or is_settled { "" } else { rule }
+
+  now = Moment.epoch() + at
+  expect expected == broken_by(before, player, at: at, state => {
+    _ = state.make_move(player, own => own.tend(now, now + 24h))
+  })
+
+  orders = Orders {
+    ..anns_orders(),
+    raider: player,
+    defender: "cy",
+    sent_at: now,
+    due_at: now + 1h,
+  }
+
+  expect expected == broken_by(before, player, state => state.raids.put("2", Raid { orders }), at)
+  expect is_allowed(before, player, _ => {}, at)  // as when they log in
+}
