@@ -1,20 +1,17 @@
 # Notes
 
 ## Open questions
-SPEC.md is a brief. These are the choices in it that the owner is likeliest to want otherwise.
-
-- **Should a move wait for last night's raids?** It doesn't. They're settled within moments of
-  nightfall or a restart, but up to a minute after a failing disk recovers. A move in that time comes
-  first, so a player who was safe can lose 5 more to a raid that was due while they were away. A
-  raid that's late also still counts as one of its sender's three.
+None.
 
 ## Rules that must always hold
 1. No saved bed shuts the snails out, and no bed with a way to the lettuce is refused for lacking one.
 2. My raid meets the bed as it stood when I sent it, whatever its owner does afterward. It eats
    nothing that was planted since.
-3. However long I'm away, and however many raid me, I lose at most 5 lettuces before I return.
+3. However long I'm away, and however many raid me, I lose at most 5 lettuces before I return. Every
+   raid whose night fell while I was away counts toward that absence, however late it's settled.
 4. A raid happens once, and not before its night. We both get the same replay, and our seeds.
-5. Only I can change my layout or spend my seeds, and I can't spend more than I have.
+5. Only my own move ends my absence, changes my layout or spends my seeds, and I can't spend more
+   than I have.
 6. Every snail takes its cheapest path, and slime never makes a path harder.
 7. I lose a lettuce only to a raid whose report says so. My seeds come only from my reports and my
    harvests, and go only on what I buy.
@@ -42,7 +39,12 @@ SPEC.md is a brief. These are the choices in it that the owner is likeliest to w
 - A raid can't be called off, and its defender can see it as soon as it's sent.
 - Everyone can see a bed's lettuce count, so others can tell that it was raided, but not by whom.
 - A raid is due at the first nightfall after it's sent. One that the server missed happens when it
-  starts again, and its losses count toward the absence that the defender is in by then.
+  starts again, whether or not anyone moves.
+- A move at or after a raid's `due_at`, by its raider or its defender, comes after that raid. It's
+  judged, priced and answered on what the raid left, and the raid no longer counts toward its
+  sender's three. A move before `due_at` comes first.
+- Nothing else waits for a raid. So until it's settled, a look at a garden, or a third player's raid
+  on it, shows the lettuces that it has yet to eat.
 - Snails eat the oldest lettuces first. One night's raids are usually settled in the order that they
   were sent, but not always.
 - Seeds go by the snails that arrived, even if there was no lettuce left for them to eat.

@@ -54,6 +54,11 @@ curl 127.0.0.1:8080/raids -H "$bo"
 Lists take `limit`, and `from`, which is the last page's `next`. A refusal is
 `{"error": "no_path", "message": "…"}`. A write that repeats an `idempotency-key` happens once.
 
+Tending, planting, saving a layout and sending a raid are *moves*. A move waits until its player's
+raids whose night has fallen are settled, which takes a moment. If they aren't within 10 seconds, as
+on a full disk and for up to a minute afterward, it gets 503 `raids_not_settled`. That changes
+nothing, so try again.
+
 ## The game
 
 **The bed** is 11 cells by 7, with x and y counted from 0 at the top left. The gate `G` and the
@@ -99,6 +104,10 @@ Proved, for every input:
   changed it, and nobody else can move that mark. Only the routes for tending, planting, saving a
   layout and sending a raid can reach `Garden.come_back` and `Garden.plant`, which move it. That
   nothing else of the owner's does, such as a refused or repeated request, is only tested.
+- **The night comes first.** Whatever the route, a player changes no garden and sends no raid while
+  one that they sent or received is due and unsettled. So an absence can't end before its raids have
+  eaten. That a refusal waits too, and that a move which has waited is then answered as usual, is
+  only tested.
 - **Settling.** A raid is due within a day of being sent, and is settled at most once, and not before
   then. Its score follows from its replay. Each snail that arrived eats a lettuce, for as long as
   there's one that stood when the raid was sent, still stands, and is within the limit of 5.
@@ -119,8 +128,8 @@ Proved, for every input:
   of them. This trusts the three handlers to pass on the real caller, and says nothing of timing.
 
 The proofs trust the library's store and sign-in, and are about calls that return. The rules about
-saved data are also checked at run time, on every change, apart from the one that a replay is of
-the night that was sent.
+saved data are also checked at run time, on every change, apart from two: that a replay is of the
+night that was sent, and that an absence outlasts its raids, which follows from one that is checked.
 
 Only tested:
 - The rest of the night: the snails' pace, stings, ducks and dawn, and that it never panics. Whole

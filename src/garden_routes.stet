@@ -5,6 +5,7 @@ import server/http { Request, Response, SignedIn }
 import server/verbs { Verbs }
 import ./film { film }
 import ./garden { Garden, Refusal }
+import ./moves
 import ./night
 import ./nightfall
 import ./plan { Plan, plan_of }
@@ -50,7 +51,7 @@ fn show_own(caller: SignedIn<Text>, request: Request) -> OwnGarden {
 
 fn lay_out(caller: SignedIn<Text>, request: Request, plan: Plan) -> Response {
   wanted = plan.to_layout()
-  database.write(request, caller, (state, tx) => {
+  moves.write(request, caller, (state, tx) => {
     own = state.make_move(tx.user_id, it => it.lay_out(wanted)) catch why { fail explain(why) }
     http.json_of(200, own_view(own))
   })
@@ -60,14 +61,14 @@ type PlantCount = Int where 1 <= it <= garden.max_lettuces
 data Planting is Json { count: PlantCount }
 
 fn plant(caller: SignedIn<Text>, request: Request, wanted: Planting) -> Response {
-  database.write(request, caller, (state, tx) => {
+  moves.write(request, caller, (state, tx) => {
     own = state.make_move(tx.user_id, it => it.plant(wanted.count)) catch why { fail explain(why) }
     http.json_of(200, own_view(own))
   })
 }
 
 fn tend(caller: SignedIn<Text>, request: Request) -> Response {
-  database.write(request, caller, (state, tx) => {
+  moves.write(request, caller, (state, tx) => {
     own = state.make_move(tx.user_id, it => it.tend(tx.now, nightfall.next_after(tx.now)))
     http.json_of(200, own_view(own))
   })

@@ -5,7 +5,7 @@ import server/scenarios {
   Call, Reply, TestClient, checkpoint, day, kill, set_disk_fault, start, wait,
 }
 import ./main
-import ./playing { bunch, fortress, plan_json, raid_on, send_raid, sign_up, stock }
+import ./playing { bunch, fortress, log_in, plan_json, raid_on, send_raid, sign_up, stock }
 
 with scenarios
 
@@ -172,5 +172,62 @@ test "players who move the moment that night falls fare just as those who give i
       expect answer == patient.play(turn)
       expect prompt.gardens() == patient.gardens()
     }
+  })
+}
+
+test "while a raid can't be saved, its players' moves get 503 and the rest is answered as usual" {
+  scenarios.run(main.main, () => {
+    (bo, raid) = raided_twice()
+    (ann, cy) = (log_in("ann"), sign_up("cy"))
+    repeater = ann.with_header("idempotency-key", "k")
+    first = tend(repeater)
+    before = bo.get("/garden").body
+    wait(until_nightfall() - 1s)
+    set_disk_fault(:full)
+    wait(1h)
+
+    retrier = bo.with_header("idempotency-key", "k")
+    for refusal in [
+      tend(retrier),
+      bo.post("/garden/plant", `{"count":1}`),
+      bo.put("/garden/layout", fortress()),
+      bo.post("/raids", raid_on("cy")),
+      ann.post("/raids", raid_on("bo")),
+    ] {
+      expect refusal.status() == 503 and refusal.text_at("error") == "raids_not_settled"
+      expect refusal.header("retry-after") == "1"  // which says that nothing was saved
+    }
+
+    since = checkpoint()
+    expect bo.get("/garden").body == before and bo.get(raid).status() == 200
+    expect bo.post("/garden/rehearsal", bunch).status() == 200
+    expect tend(repeater).body == first.body
+    expect cy.post("/garden/plant", `{"count":1}`).text_at("error") == "no_room"
+    expect checkpoint().at - since.at < 1000
+
+    set_disk_fault(:ok)
+    wait(10m)
+    expect garden_in(bo.get("/garden")) == (7, 0, 64)
+    expect garden_in(tend(retrier)) == (7, 5, 71)
+  })
+}
+
+// `simulate` runs this many times, with a crash, a power loss or a bad disk at each step in turn.
+test "whatever fails as both players move at nightfall, the night comes first" {
+  set_time_limit(120s)
+  scenarios.run(main.main, () => {
+    (bo, raid) = raided_twice()
+    ann = log_in("ann").with_header("idempotency-key", "k")
+    wait(until_nightfall())
+
+    // If the date jumped back, the moves would rightly come before nightfall.
+    _ = simulate(except: [:clock_jump], () => {
+      tasks.all(() => tend(bo), () => ann.post("/raids", raid_on("bo")))
+    })
+
+    // Either call may have been cut off, so they try again.
+    wait(10m)
+    expect garden_in(tend(bo)) == (7, 5, 71) and bo.get(raid).int_at("raid.score.eaten") == 0
+    expect ann.post("/raids", raid_on("bo")).status() == 201 and stock(ann) == (12, 88)
   })
 }

@@ -5,6 +5,7 @@ import server/http { Request, Response, SignedIn }
 import server/jobs
 import server/saved_state { Tx }
 import server/verbs { Verbs }
+import ./moves
 import ./nightfall
 import ./raid_views { Raids, Report }
 import ./raiding
@@ -26,7 +27,7 @@ data NewRaid is Json { rival: Text, waves: List<Wave> }
 
 fn send(caller: SignedIn<Text>, request: Request, new: NewRaid) -> Response {
   basket = Basket(new.waves)
-  database.write(request, caller, (state, tx) => {
+  moves.write(request, caller, (state, tx) => {
     defender = error.found(state.player_named(new.rival))
     (id, due_at) = (tx.new_id(), nightfall.next_after(tx.now))
     _ = raiding.send(edit state, id, tx.user_id, defender, basket, tx.now, due_at)
