@@ -16,6 +16,7 @@ None.
 7. I lose a lettuce only to a raid whose report says so. My seeds come only from my reports and my
    harvests, and go only on what I buy.
 8. Only its two players can see a raid, and only I am shown my seeds.
+9. A report shows the raid as it was sent and as it ended, whatever either of us does afterward.
 
 ## Other rules
 - A server is one circle of friends. Anyone who can reach it may join, see every bed and raid it,

@@ -123,6 +123,10 @@ Proved, for every input:
   the way. The snails are the basket's, one to a tick. More slime never makes a cell slower. This
   takes the program's word for the ticks that each cell costs, and doesn't say when a snail moves or
   stops.
+- **Reports.** A report, its entry in a list and its film are made from the saved raid and its
+  players' names, and from nothing else. Each of the report's fields shows the part of the raid that
+  it's named for, so it says who raided whom. A name never changes, and nor does a settled raid, so
+  nor does its report. How a layout, a replay and a film are written out is only tested.
 - **Who sees a raid.** Its two players are both given the same report. Other people's raids make no
   difference to the report or film that you ask for, or to how it's refused, and your list has none
   of them. This trusts the three handlers to pass on the real caller, and says nothing of timing.
@@ -139,7 +143,7 @@ Only tested:
   seeds is tested by comparing all that a third player is sent, with the secret and without it. That
   leaves out the two rehearsal routes, which have a simpler test.
 - That a raid goes to the rival that you named, with the snails that your waves describe, and that
-  the reports and films show what was saved.
+  the handlers send reports and films on as they were made.
 - That fair requests are accepted, that a lettuce costs 4, that there's just one harvest between
   nights, the limits on ducks, waves and raids, and reading and writing JSON.
 - That four Roman snails get at least one through any bed, so that none is unbeatable.

@@ -1,4 +1,5 @@
-// What a player is shown of raids, with the proofs that it's only of those that they're in.
+// What a player is shown of raids, with the proofs that it's just what was saved, and only of the
+// raids that they're in.
 import error
 import json { Json }
 import ./film { film }
@@ -26,8 +27,26 @@ pub data Summary {
   score: Score?,
 }
 
+// Whether all that's shown comes from the saved raid. The gardens give only their names.
+spec fn is_summary_of(shown: Summary, state: State, raid: Raid) -> Bool {
+  state.gardens.row(raid.orders.raider)?.name == some(shown.raider)
+    and state.gardens.row(raid.orders.defender)?.name == some(shown.defender)
+    and shown.sent_at == raid.orders.sent_at
+    and shown.due_at == raid.orders.due_at
+    and match (shown.score, raid.outcome) {
+      (none, none) => true
+      (some(score), some(outcome)) => score.arrivals
+          == outcome.replay.tracks.count(track => track.fate is :reached_lettuce)
+        and score.eaten == outcome.eaten
+        and score.lettuces_left == outcome.lettuces_left
+        and score.raider_seeds == outcome.raider_seeds
+        and score.defender_seeds == outcome.defender_seeds
+      else => false
+    }
+}
+
 fn summary(state: State, id: Str, raid: Raid) -> Summary {
-  claim result.id == id
+  claim result.id == id and is_summary_of(result, state, raid)
 
   Summary {
     id,
@@ -82,10 +101,31 @@ pub fn report_for(state: State, player: Str, id: Str) -> Report {
     fails
   }
 
+  claim if succeeds and state.raids.row(id) is some(raid) {
+    result.raid.id == id
+      and is_summary_of(result.raid, state, raid)
+      and result.bed.lettuces == raid.orders.lettuces
+      and result.bed.layout == plan_of(raid.orders.layout)
+      and result.basket == raid.orders.basket.snails
+      and if raid.outcome is some(outcome) {
+        result.replay == some(replay_view(outcome.replay))
+      } else {
+        result.replay is none
+      }
+  }
+
   report(state, id, raid_for(state, player, id))
 }
 
 pub fn film_for(state: State, player: Str, id: Str) -> Text {
+  claim if state.raids.row(id) is some(raid)
+      and is_in(player, raid)
+      and raid.outcome is some(outcome) {
+    succeeds and result == film(raid.orders.layout, outcome.replay)
+  } else {
+    fails
+  }
+
   raid = raid_for(state, player, id)
   outcome = raid.outcome else fail error.conflict("the night hasn't come yet", code: "not_yet")
   film(raid.orders.layout, outcome.replay)
@@ -103,6 +143,7 @@ pub fn raids_for(state: State, player: Str, paging: Paging) -> Raids {
     state.raids.row(item.id) is some(raid)
       and is_in(player, raid)
       and listed(state, item.id, raid) == some(item)
+      and is_summary_of(item, state, raid)
   }
 
   rows = state.raids.all_with_key(it => it.player, player).reversed()

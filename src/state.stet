@@ -93,6 +93,14 @@ pub State is saved_state.Stored {
     kept_only_own = tx.keeps_rule("only its owner can change a layout or spend seeds", only_own)
     proved require kept_only_own
 
+    // A report looks its players' names up each time that it's shown.
+    same_name = gardens.all_changes(before.gardens, (_, old_garden, new_garden) => {
+      old_garden is none or new_garden?.name == old_garden?.name
+    })
+
+    kept_same_name = tx.keeps_rule("a player's name never changes", same_name)
+    proved require kept_same_name
+
     // A Garden's own claim keeps its lettuces within 5 of `left_with`.
     stays_away = gardens.all_changes(before.gardens, (owner, old_garden, new_garden) => {
       if owner == tx.user_id { return true }

@@ -100,6 +100,12 @@ test "only its owner can change a layout or spend seeds" {
   }
 }
 
+test "a player's name never changes" {
+  renamed = Garden("bob", Moment.epoch())
+  expect broken_by(ann_and_bo(), "bo", state => state.gardens.put("bo", renamed))
+    == "a player's name never changes"
+}
+
 test "only a player's own move ends their absence" {
   var before = ann_and_bo()
   edit_bo(edit before, bo => if bo.at_risk() >= 2 { bo.lose(2) })
