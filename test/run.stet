@@ -57,6 +57,15 @@ fn main() {
 
   _ = exec.stop(server, :kill, 0s)
   server = start(nightfall)
+
+  // Bo tends as night falls, and is answered only once all of the raids have eaten and paid.
+  seeds_at_dusk = bo.get_json<Garden>("/garden").seeds
+  while Clock.now() < nightfall { _ = tasks.sleep(nightfall - Clock.now()) }
+  tended = bo.post_json<Garden>("/garden/tend", "\{}")
+  if tended.lettuces != 7 or tended.seeds < seeds_at_dusk + 2 * raider_count {
+    panic("a move came before the night's raids")
+  }
+
   while bo.get_json<Raids>("/raids").raids.count(raid => raid.score is not none) < raider_count {
     if Clock.now() > nightfall + 30s { panic("the raids didn't all happen") }
     _ = tasks.sleep(250ms)
