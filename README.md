@@ -57,7 +57,7 @@ Lists take `limit`, and `from`, which is the last page's `next`. A refusal is
 Tending, planting, saving a layout and sending a raid are *moves*. A move waits until its player's
 raids whose night has fallen are settled, which takes a moment. If they aren't within 10 seconds, as
 on a full disk and for up to a minute afterward, it gets 503 `raids_not_settled`. That changes
-nothing, so try again.
+nothing, so try again. A working server settles some 2,000 raids a second.
 
 ## The game
 
