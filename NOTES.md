@@ -1,7 +1,9 @@
 # Notes
 
 ## Open questions
-None.
+- If `NIGHTFALL` is changed, 48 hours can hold more than two nights. Should a raid on a third be
+  ranked? By its `due_at` it would be, but that breaks rule 12. For now the rule wins: that raid is a
+  friendly, and its defender shows as `resting`.
 
 ## Rules that must always hold
 1. No saved bed shuts the snails out, and no bed with a way to the lettuce is refused for lacking one.
@@ -15,8 +17,14 @@ None.
 6. Every snail takes its cheapest path, and slime never makes a path harder.
 7. I lose a lettuce only to a raid whose report says so. My seeds come only from my reports and my
    harvests, and go only on what I buy.
-8. Only its two players can see a raid, and only I am shown my seeds.
+8. Only its two players can see a raid, and only I am shown my seeds. League totals, rosettes and
+   `resting` are public, even where they let a small circle guess a raid or a move.
 9. A report shows the raid as it was sent and as it ended, whatever either of us does afterward.
+10. A week's table follows from that week's reports alone, each counted once, in whatever order the
+    raids were settled.
+11. Once a week is final, its table and its rosettes never change.
+12. However long I'm away, and however many raid me, I concede on at most two nights before I return,
+    and at most 36 points on each.
 
 ## Other rules
 - A server is one circle of friends. Anyone who can reach it may join, see every bed and raid it,
@@ -51,3 +59,9 @@ None.
 - Seeds go by the snails that arrived, even if there was no lettuce left for them to eat.
 - A player's first harvest is after their first night. Missed harvests don't pile up.
 - A rival's name has to be written as `GET /gardens` shows it, in the same case.
+- A request that repeats an `idempotency-key` isn't a new move, so it doesn't end a rest.
+- A friendly that's still unsettled doesn't keep its week from being final.
+- A player wins a rosette at rank 1 even with a `net` of 0, or with no points at all.
+- If the server's clock is set back, a final week stays final, and a raid that would fall in it is a
+  friendly. So is one that would be due before its defender's last move. But a week that the server
+  was stopped for, or that its clock skipped, and that had no ranked raid, is open again.
