@@ -21,6 +21,7 @@ pub type Garden {
   pub readonly left_with: Lettuces,  // the lettuces that stood after the player's last move
   pub readonly next_harvest: Moment,
   pub readonly ever_eaten: Tally = 0,
+  pub readonly last_move: Moment? = none,
 }
   claim @left_with - most_lost_while_away <= @lettuces <= @left_with
 
@@ -56,8 +57,12 @@ pub fn Garden.lose(edit self, eaten: Lettuces) {
 
 pub fn Garden.earn(edit self, seeds: Seeds) { @seeds += seeds }
 
-// Ends the player's absence, which puts their lettuces at risk again.
-pub fn Garden.come_back(edit self) { @left_with = @lettuces }
+// Ends the player's absence, which puts their lettuces at risk again, and makes raids on them
+// ranked.
+pub fn Garden.come_back(edit self, now: Moment) {
+  @left_with = @lettuces
+  @last_move = now
+}
 
 pub fn Garden.lay_out(edit self, take wanted: Layout) {
   claim fails == (price_of_change(old @layout, old wanted) > old @seeds)

@@ -2,16 +2,18 @@
 import error
 import json { Json }
 import server/http { Request, Response, SignedIn }
+import server/saved_state { Tx }
 import server/verbs { Verbs }
 import ./film { film }
-import ./garden { Garden, Refusal }
+import ./garden { Refusal }
 import ./moves
 import ./night
 import ./nightfall
 import ./plan { Plan, plan_of }
+import ./ranking
 import ./replay_view { ReplayView, replay_view }
 import ./snails { Basket, Wave }
-import ./state { database }
+import ./state { State, database }
 
 pub fn add_routes(edit router: http.Router<Text>) {
   router.read("GET /garden", show_own)
@@ -32,9 +34,11 @@ data OwnGarden is Json {
   seeds: Int,
   next_harvest: Moment,
   layout: Plan,
+  resting: Bool,
 }
 
-fn own_view(own: Garden) -> OwnGarden {
+fn own_view(state: State, player: Str, tonight: Moment) -> OwnGarden {
+  own = state.garden_of(player)
   OwnGarden {
     name: own.name,
     lettuces: own.lettuces,
@@ -42,18 +46,24 @@ fn own_view(own: Garden) -> OwnGarden {
     seeds: own.seeds,
     next_harvest: own.next_harvest,
     layout: plan_of(own.layout),
+    resting: ranking.is_resting(state, player, tonight),
   }
 }
 
 fn show_own(caller: SignedIn<Text>, request: Request) -> OwnGarden {
-  database.read(request, state => own_view(state.garden_of(caller.id)))
+  tonight = nightfall.next_after(Clock.now())
+  database.read(request, state => own_view(state, caller.id, tonight))
+}
+
+fn after_move(state: State, tx: Tx) -> Response {
+  http.json_of(200, own_view(state, tx.user_id, nightfall.next_after(tx.now)))
 }
 
 fn lay_out(caller: SignedIn<Text>, request: Request, plan: Plan) -> Response {
   wanted = plan.to_layout()
   moves.write(request, caller, (state, tx) => {
-    own = state.make_move(tx.user_id, it => it.lay_out(wanted)) catch why { fail explain(why) }
-    http.json_of(200, own_view(own))
+    state.make_move(tx.user_id, tx.now, it => it.lay_out(wanted)) catch why { fail explain(why) }
+    after_move(state, tx)
   })
 }
 
@@ -62,15 +72,18 @@ data Planting is Json { count: PlantCount }
 
 fn plant(caller: SignedIn<Text>, request: Request, wanted: Planting) -> Response {
   moves.write(request, caller, (state, tx) => {
-    own = state.make_move(tx.user_id, it => it.plant(wanted.count)) catch why { fail explain(why) }
-    http.json_of(200, own_view(own))
+    state.make_move(tx.user_id, tx.now, it => it.plant(wanted.count)) catch why {
+      fail explain(why)
+    }
+
+    after_move(state, tx)
   })
 }
 
 fn tend(caller: SignedIn<Text>, request: Request) -> Response {
   moves.write(request, caller, (state, tx) => {
-    own = state.make_move(tx.user_id, it => it.tend(tx.now, nightfall.next_after(tx.now)))
-    http.json_of(200, own_view(own))
+    state.make_move(tx.user_id, tx.now, it => it.tend(tx.now, nightfall.next_after(tx.now)))
+    after_move(state, tx)
   })
 }
 

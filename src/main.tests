@@ -78,14 +78,14 @@ test "a player can scout every bed, but sees nobody's seeds" with scenarios {
     (bo, ann) = (sign_up("bo"), sign_up("ann"))
     expect bo.put("/garden/layout", fortress()).status() == 200
     expect ann.get("/gardens/bo").body
-      == "\{\"name\":\"bo\",\"lettuces\":12,\"layout\":{fortress()}}"
+      == "\{\"name\":\"bo\",\"lettuces\":12,\"layout\":{fortress()},\"resting\":false}"
     expect ann.get("/gardens/cy").status() == 404
     expect anonymous().get("/gardens/bo").status() == 401
 
     first = ann.get("/gardens?limit=1")
-    expect first.json_at("gardens") == `[{"name":"ann","lettuces":12}]`
+    expect first.json_at("gardens") == `[{"name":"ann","lettuces":12,"resting":true}]`
     rest = ann.get("/gardens?from={first.text_at("next")}")
-    expect rest.body == `{"gardens":[{"name":"bo","lettuces":12}],"next":null}`
+    expect rest.body == `{"gardens":[{"name":"bo","lettuces":12,"resting":false}],"next":null}`
   })
 }
 
@@ -152,9 +152,11 @@ fn serve_game_routes() {
   }
 }
 
-// Returns Ann and Cy, on the morning after Cy raided Ann, and Bo raided Cy.
+// Returns Ann and Cy, on the morning after Cy raided Ann, and Bo raided Cy. Everyone may see
+// who is resting, so Ann has moved too, and another move of hers won't change that.
 fn after_a_night() -> (TestClient, TestClient) {
   (ann, bo, cy) = (sign_up("ann"), sign_up("bo"), sign_up("cy"))
+  expect ann.post("/garden/tend", "").status() == 200
   expect cy.post("/raids", raid_on("ann")).status() == 201
   expect bo.post("/raids", raid_on("cy")).status() == 201
   wait(18h)

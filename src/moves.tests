@@ -5,7 +5,7 @@ import server/scenarios {
   Call, Reply, TestClient, checkpoint, day, kill, set_disk_fault, start, wait,
 }
 import ./main
-import ./playing { bunch, fortress, log_in, plan_json, raid_on, send_raid, sign_up, stock }
+import ./playing { bunch, fortress, log_in, plan_json, raid_on, send_raid, sign_up, stock, tend }
 
 with scenarios
 
@@ -31,8 +31,6 @@ fn send_once_up(call: Call) -> Reply {
     _ = tasks.sleep(1ms)
   }
 }
-
-fn tend(player: TestClient) -> Reply { player.post("/garden/tend", "") }
 
 // Returns the lettuces, how many of them are at risk, and the seeds.
 fn garden_in(reply: Reply) -> (Int, Int, Int) {

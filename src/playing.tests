@@ -1,7 +1,23 @@
 // Helpers for the tests that run the real server on a simulated network, disk and clock.
 import json
-import server/scenarios { TestClient, anonymous, as_user }
+import time
+import server/scenarios { Reply, TestClient, anonymous, as_user, move_clock, start }
+import ./main
 import ./plan { Duck, Plan, Spot }
+
+pub fn moment(text: Str) -> Moment { time.parse(text) else panic("that isn't a time") }
+
+// Sets the server's date. The next call arrives in that millisecond or the one after it.
+pub fn set_clock(to: Str) { move_clock(moment(to) - Clock.now().round_down(1ms)) }
+
+// Runs the scene on a new server, from noon on Monday 2027-01-04.
+pub fn from_monday_noon(scene: fn()) {
+  scenarios.run(main.main, autostart: false, () => {
+    set_clock("2027-01-04T12:00:00Z")
+    start([])
+    scene()
+  })
+}
 
 pub fn sign_up(name: Str) -> TestClient {
   as_user(name).with_login(anonymous().post("/join", "name={name}&password={name}+password", :form))
@@ -43,4 +59,20 @@ pub fn send_raid(raider: TestClient, rival: Str, waves: Str = full_basket) -> Te
 pub fn stock(player: TestClient) -> (Int, Int) {
   own = player.get("/garden")
   (own.int_at("lettuces"), own.int_at("seeds"))
+}
+
+pub fn tend(player: TestClient) -> Reply { player.post("/garden/tend", "") }
+
+// Returns a field's JSON, which has to be the same in the player's own garden, in the list and when
+// it's scouted.
+pub fn garden_field(player: TestClient, scout: TestClient, field: Str) -> Text {
+  shown = player.get("/garden").json_at(field)
+  expect scout.get("/gardens/{player.name}").json_at(field) == shown
+
+  list = scout.get("/gardens")
+  listed = List
+    .filled_by(list.int_at("gardens.size"), at => "gardens.{at}")
+    .filter(entry => list.text_at("{entry}.name") == player.name)
+  expect listed.map(entry => list.json_at("{entry}.{field}")) == [shown]
+  shown
 }

@@ -18,6 +18,7 @@ pub data Orders {
   lettuces: Lettuces,
   basket: Basket,
   ever_eaten: Tally = 0,
+  is_ranked: Bool = false,
 }
 
 // The replay is saved, so that a later change to the game can't rewrite an old night.

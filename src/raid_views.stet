@@ -24,6 +24,7 @@ pub data Summary {
   defender: Text,
   sent_at: Moment,
   due_at: Moment,
+  ranked: Bool,
   score: Score?,
 }
 
@@ -33,6 +34,7 @@ spec fn is_summary_of(shown: Summary, state: State, raid: Raid) -> Bool {
     and state.gardens.row(raid.orders.defender)?.name == some(shown.defender)
     and shown.sent_at == raid.orders.sent_at
     and shown.due_at == raid.orders.due_at
+    and shown.ranked == raid.orders.is_ranked
     and match (shown.score, raid.outcome) {
       (none, none) => true
       (some(score), some(outcome)) => score.arrivals
@@ -54,6 +56,7 @@ fn summary(state: State, id: Str, raid: Raid) -> Summary {
     defender: state.garden_of(raid.orders.defender).name,
     sent_at: raid.orders.sent_at,
     due_at: raid.orders.due_at,
+    ranked: raid.orders.is_ranked,
     score: raid.outcome.map(outcome => Score {
       arrivals: outcome.replay.arrivals(),
       eaten: outcome.eaten,

@@ -2,6 +2,7 @@
 import error
 import ./night
 import ./raid { Orders, Outcome, Raid }
+import ./ranking
 import ./snails { Basket }
 import ./state { State }
 
@@ -48,11 +49,12 @@ pub fn send(
     lettuces: bed.lettuces,
     basket,
     ever_eaten: bed.ever_eaten,
+    is_ranked: ranking.is_ranked(state, defender, due_at),
   }
 
   raid = Raid { orders }
   state.raids.insert(id, raid)
-  _ = state.make_move(raider, _ => {})
+  state.make_move(raider, now, _ => {})
   raid
 }
 

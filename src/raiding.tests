@@ -35,7 +35,7 @@ fn garden_with(name: Str, lettuces: Int) -> Garden {
   var own = Garden(name, Moment.epoch())
   while own.lettuces > lettuces and own.at_risk() >= 1 {
     own.lose(1)
-    own.come_back()
+    own.come_back(Moment.epoch())
   }
 
   own
@@ -105,7 +105,7 @@ test "the game agrees with a plain model" (moves: [Move; 40]) {
       }
       :plant(player, count) => {
         edit model = models[Int(player)]
-        _ = state.make_move(player.name, own => own.plant(count)) catch _ {}
+        state.make_move(player.name, now, own => own.plant(count)) catch _ {}
         if model.lettuces.size + count <= 12 and model.seeds >= 4 * count {
           model = Model {
             ..model,
@@ -118,7 +118,7 @@ test "the game agrees with a plain model" (moves: [Move; 40]) {
       :fence(player) => {
         edit model = models[Int(player)]
         (wanted, price) = if model.is_fenced { (Layout.bare(), 0) } else { (fenced(), 9) }
-        _ = state.make_move(player.name, own => own.lay_out(wanted)) catch _ {}
+        state.make_move(player.name, now, own => own.lay_out(wanted)) catch _ {}
         if model.seeds >= price {
           model = Model {
             ..model,
@@ -130,7 +130,7 @@ test "the game agrees with a plain model" (moves: [Move; 40]) {
       }
       :tend(player) => {
         edit model = models[Int(player)]
-        _ = state.make_move(player.name, own => own.tend(now, now + 24h))
+        state.make_move(player.name, now, own => own.tend(now, now + 24h))
         if model.may_gather { model.seeds += model.lettuces.size }
         model = Model { ..model, may_gather: false, lost: 0 }
       }
@@ -157,11 +157,11 @@ test "lettuces that are planted after a raid is sent are safe from it" {
   for id in ["1", "2"] {
     _ = send(edit state, id, "ann", "bo", swarm, now, now)
     settle(edit state, id, now)
-    _ = state.make_move("bo", _ => {})
+    state.make_move("bo", now, _ => {})
   }
 
   expect send(edit state, "3", "ann", "bo", swarm, now, now).orders.lettuces == 2
-  _ = state.make_move("bo", own => own.plant(10))
+  state.make_move("bo", now, own => own.plant(10))
   settle(edit state, "3", now)
   expect state.garden_of("bo").lettuces == 10
 }

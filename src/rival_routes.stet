@@ -3,7 +3,9 @@ import error
 import json { Json }
 import server/http { Request, SignedIn }
 import server/verbs { Verbs }
+import ./nightfall
 import ./plan { Plan, plan_of }
+import ./ranking
 import ./state { database }
 
 pub fn add_routes(edit router: http.Router<Text>) {
@@ -14,25 +16,37 @@ pub fn add_routes(edit router: http.Router<Text>) {
 type PageSize = Int where 1 <= it <= 200
 pub data Paging is http.Query { from: Text = "", limit: PageSize = 50 }
 
-data Listed { name: Text, lettuces: Int }
+data Listed { name: Text, lettuces: Int, resting: Bool }
 data Gardens { gardens: List<Listed>, next: Text? }
 Gardens is Json { writes_null = true }
 
 fn list(_: SignedIn<Text>, request: Request, paging: Paging) -> Gardens {
+  tonight = nightfall.next_after(Clock.now())
   database.read(request, state => {
-    page = state.gardens.all_by(it => it.name).page(paging.from, paging.limit, (_, garden) => {
-      Listed { name: garden.name, lettuces: garden.lettuces }
+    page = state.gardens.all_by(it => it.name).page(paging.from, paging.limit, (player, garden) => {
+      Listed {
+        name: garden.name,
+        lettuces: garden.lettuces,
+        resting: ranking.is_resting(state, player, tonight),
+      }
     })
 
     Gardens { gardens: page.items, next: page.next }
   })
 }
 
-data Scouted is Json { name: Text, lettuces: Int, layout: Plan }
+data Scouted is Json { name: Text, lettuces: Int, layout: Plan, resting: Bool }
 
 fn show(_: SignedIn<Text>, request: Request, name: Str) -> Scouted {
+  tonight = nightfall.next_after(Clock.now())
   database.read(request, state => {
-    rival = state.garden_of(error.found(state.player_named(name)))
-    Scouted { name: rival.name, lettuces: rival.lettuces, layout: plan_of(rival.layout) }
+    player = error.found(state.player_named(name))
+    rival = state.garden_of(player)
+    Scouted {
+      name: rival.name,
+      lettuces: rival.lettuces,
+      layout: plan_of(rival.layout),
+      resting: ranking.is_resting(state, player, tonight),
+    }
   })
 }

@@ -59,13 +59,12 @@ pub fn State.has_overdue_raid(self, player: Str, now: Moment) -> Bool {
 }
 
 // Every move that a player makes goes through here, since any of them counts as returning.
-pub inline fn State.make_move<E>(edit self, player: Str, move: fn(edit Garden) fails E) -> Garden
+pub inline fn State.make_move<E>(edit self, player: Str, now: Moment, move: fn(edit Garden) fails E)
     fails E {
   var own = @garden_of(player)
   move(edit own)
-  own.come_back()
+  own.come_back(now)
   @gardens.put(player, own)
-  own
 }
 
 pub fn State.player_named(self, name: Str) -> Text? {
@@ -110,6 +109,15 @@ pub State is saved_state.Stored {
 
     kept_stays_away = tx.keeps_rule("only a player's own move ends their absence", stays_away)
     proved require kept_stays_away
+
+    is_timed = gardens.all_changes(before.gardens, (owner, old_garden, new_garden) => {
+      now = new_garden else return false
+      was = old_garden else return now.last_move is none
+      now.last_move == was.last_move or (owner == tx.user_id and now.last_move == some(tx.now))
+    })
+
+    kept_is_timed = tx.keeps_rule("only its owner dates a garden's last move", is_timed)
+    proved require kept_is_timed
 
     as_it_stood = raids.all_changes(before.raids, (_, old_raid, new_raid) => {
       orders = new_raid?.orders else return false

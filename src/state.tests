@@ -110,9 +110,25 @@ test "only a player's own move ends their absence" {
   var before = ann_and_bo()
   edit_bo(edit before, bo => if bo.at_risk() >= 2 { bo.lose(2) })
   for player in ["bo", "ann", ""] {
-    is_back = is_allowed(before, player, state => edit_bo(edit state, bo => bo.come_back()))
+    is_back =
+      is_allowed(before, player, state => edit_bo(edit state, bo => bo.come_back(Moment.epoch())))
     expect is_back == (player == "bo")
   }
+}
+
+test "only its owner dates a garden's last move" {
+  rule = "only its owner dates a garden's last move"
+  (player, dated) = (each("bo", "ann", ""), each(0ms, 1ms, 2ms))
+  is_dated = is_allowed(ann_and_bo(), player, at: 1ms, state => {
+    edit_bo(edit state, bo => bo.come_back(Moment.epoch() + dated))
+  })
+
+  expect is_dated == (player == "bo" and dated == 1ms)
+
+  // Joining isn't a move.
+  var newcomer = Garden("di", Moment.epoch())
+  newcomer.come_back(Moment.epoch())
+  expect broken_by(State {}, "di", state => state.gardens.put("di", newcomer)) == rule
 }
 
 const dusk = 3h
@@ -296,7 +312,7 @@ test "a move comes after its player's overdue raids" {
 
   now = Moment.epoch() + at
   expect expected == broken_by(before, player, at: at, state => {
-    _ = state.make_move(player, own => own.tend(now, now + 24h))
+    state.make_move(player, now, own => own.tend(now, now + 24h))
   })
 
   orders = Orders {
