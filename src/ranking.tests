@@ -98,3 +98,18 @@ test "a move that was made on a fast clock doesn't make raids ranked for longer"
     expect rests(bo, ann) and not was_ranked(ann, send_raid(ann, "bo"))
   })
 }
+
+test "if NIGHTFALL is changed, an absence still has just two nights of ranked raids" {
+  from_monday_noon(() => {
+    (ann, bo, cy) = (sign_up("ann"), sign_up("bo"), sign_up("cy"))
+    _ = tend(bo)
+    expect was_ranked(ann, send_raid(ann, "bo"))  // on Tuesday at 03:00
+    start(["NIGHTFALL=21:00"])
+    expect was_ranked(cy, send_raid(cy, "bo"))  // on Monday at 21:00
+    expect not rests(bo, ann)                   // Others may still join in on that night.
+
+    wait(day)
+    expect rests(bo, ann) and not was_ranked(ann, send_raid(ann, "bo"))
+    expect was_ranked(bo, send_raid(bo, "cy")) and was_ranked(cy, send_raid(cy, "bo"))
+  })
+}

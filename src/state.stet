@@ -17,6 +17,7 @@ pub data RaidIndexes {
   waiting_from: store.Index<Text>,
   unsettled: store.Index<Text>,  // by either player
   due: store.Due,
+  ranked_on: store.Index<(Text, Moment)>,  // by defender and night
 }
 
 pub RaidIndexes is store.Indexes<Text, Raid> {
@@ -29,6 +30,8 @@ pub RaidIndexes is store.Indexes<Text, Raid> {
       @unsettled.add(raid.orders.defender)
       @due.add(raid.orders.due_at)
     }
+
+    if raid.orders.is_ranked { @ranked_on.add((raid.orders.defender, raid.orders.due_at)) }
   }
 }
 
