@@ -52,7 +52,7 @@ test "a night that the server missed counts toward the absence in which it fell"
     (bo, raid) = raided_twice()
     expect garden_in(after_a_missed_night(bo.new_request("POST", "/garden/tend", ""))) == (7, 5, 71)
     expect bo.get(raid).json_at("raid.score")
-      == `{"arrivals":12,"eaten":0,"lettuces_left":7,"raider_seeds":14,"defender_seeds":2}`
+      == `{"arrivals":12,"eaten":0,"lettuces_left":7,"raider_seeds":14,"defender_seeds":2,"points":0}`
     wait(10m)
     expect stock(bo) == (7, 71)
   })

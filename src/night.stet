@@ -21,6 +21,19 @@ pub data Replay { tracks: List<Track> }
 
 pub fn Replay.arrivals(self) -> Size { @tracks.count(track => track.fate is :reached_lettuce) }
 
+// Returns the basket places of the snails that arrived.
+pub fn Replay.places_arrived(self) -> Int {
+  // This spells out the places, so that a slip in the table of snails can't move them.
+  claim result == @tracks.sum(track => match (track.fate, track.kind) {
+    (:reached_lettuce, :garden) => 1
+    (:reached_lettuce, :grove) => 2
+    (:reached_lettuce, :roman) => 3
+    else => 0
+  })
+
+  @tracks.sum(track => if track.fate is :reached_lettuce { track.kind.room } else { 0 })
+}
+
 // Ducks keep to their patrols even as they swallow, so a raider can time a wave against them.
 pub fn duck_at(patrol: Patrol, tick: Tick) -> Cell {
   cells = patrol.cells() else panic("a layout's patrols have been checked")

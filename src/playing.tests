@@ -46,6 +46,11 @@ pub const full_basket = `{"waves":[{"kind":"garden","count":12,"start":0,"gap":2
 // So do these, one close behind another.
 pub const bunch = `{"waves":[{"kind":"garden","count":12,"start":0}]}`
 
+// One wave from tick 0.
+pub fn wave_of(count: Int, kind: Str = "garden") -> Text {
+  "\{\"waves\":[\{\"kind\":\"{kind}\",\"count\":{count},\"start\":0}]}"
+}
+
 pub fn raid_on(rival: Str, waves: Str = full_basket) -> Text {
   "\{\"rival\":\"{rival}\",{waves[1..]}"
 }

@@ -2,10 +2,12 @@
 import ./garden { Lettuces, Seeds, Tally }
 import ./layout { Layout }
 import ./night { Replay }
-import ./snails { Basket }
+import ./snails { Basket, basket_room }
 
 // Both players get this many seeds, and each snail then earns one more for one side or the other.
 const seeds_for_playing = 2
+
+pub type Points = Int where 0 <= it <= basket_room
 
 // Everything that's fixed when a raid is sent. `layout`, `lettuces` and `ever_eaten` are the
 // defender's, as they stood then.
@@ -28,6 +30,7 @@ pub data Outcome {
   lettuces_left: Lettuces,
   raider_seeds: Seeds,
   defender_seeds: Seeds,
+  points: Points = 0,
 }
 
 pub data Raid { orders: Orders, outcome: Outcome? = none }
@@ -62,6 +65,7 @@ pub fn Orders.carry_out(self, standing: Lettuces, edible: Lettuces) -> Outcome {
   claim result.lettuces_left == standing - result.eaten
   claim result.raider_seeds == 2 + result.replay.arrivals()
   claim result.defender_seeds == 2 + result.replay.tracks.size - result.replay.arrivals()
+  claim result.points == if @is_ranked { result.replay.places_arrived() } else { 0 }
 
   replay = night.play(@layout, @basket)
   arrivals = replay.arrivals()
@@ -71,6 +75,7 @@ pub fn Orders.carry_out(self, standing: Lettuces, edible: Lettuces) -> Outcome {
     lettuces_left: standing - eaten,
     raider_seeds: seeds_for_playing + arrivals,
     defender_seeds: seeds_for_playing + replay.tracks.size - arrivals,
+    points: if @is_ranked { replay.places_arrived() } else { 0 },
     replay,
   }
 }

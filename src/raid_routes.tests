@@ -94,7 +94,7 @@ test "overnight both players get the same replay, the lettuce count and their se
     report = ann.get(raid)
     expect report.body == bo.get(raid).body and report.int_at("replay.snails.size") == 12
     expect report.json_at("raid.score")
-      == `{"arrivals":12,"eaten":5,"lettuces_left":7,"raider_seeds":14,"defender_seeds":2}`
+      == `{"arrivals":12,"eaten":5,"lettuces_left":7,"raider_seeds":14,"defender_seeds":2,"points":0}`
     expect stock(ann) == (12, 74) and stock(bo) == (7, 62)
     expect bo.get("{raid}/film").body.ends_with("12 of 12 reached the lettuce.\n")
   })
@@ -131,7 +131,7 @@ test "a raid meets the bed as it stood, whether it's been fortified or cleared s
     wait(day)
     expect ann.get(on_bare_bed).int_at("raid.score.arrivals") == 12
     expect cy.get(on_fortress).json_at("raid.score")
-      == `{"arrivals":0,"eaten":0,"lettuces_left":7,"raider_seeds":2,"defender_seeds":14}`
+      == `{"arrivals":0,"eaten":0,"lettuces_left":7,"raider_seeds":2,"defender_seeds":14,"points":0}`
   })
 }
 

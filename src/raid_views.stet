@@ -16,6 +16,7 @@ pub data Score {
   lettuces_left: Int,
   raider_seeds: Int,
   defender_seeds: Int,
+  points: Int,
 }
 
 pub data Summary {
@@ -43,6 +44,7 @@ spec fn is_summary_of(shown: Summary, state: State, raid: Raid) -> Bool {
         and score.lettuces_left == outcome.lettuces_left
         and score.raider_seeds == outcome.raider_seeds
         and score.defender_seeds == outcome.defender_seeds
+        and score.points == outcome.points
       else => false
     }
 }
@@ -63,6 +65,7 @@ fn summary(state: State, id: Str, raid: Raid) -> Summary {
       lettuces_left: outcome.lettuces_left,
       raider_seeds: outcome.raider_seeds,
       defender_seeds: outcome.defender_seeds,
+      points: outcome.points,
     }),
   }
 }

@@ -2,6 +2,7 @@ import server/scenarios { TestClient, day, hour, start, wait }
 import ./garden { Garden }
 import ./playing {
   bunch, fortress, from_monday_noon, log_in, moment, raid_on, send_raid, set_clock, sign_up, tend,
+  wave_of,
 }
 
 with scenarios
@@ -111,5 +112,25 @@ test "if NIGHTFALL is changed, an absence still has just two nights of ranked ra
     wait(day)
     expect rests(bo, ann) and not was_ranked(ann, send_raid(ann, "bo"))
     expect was_ranked(bo, send_raid(bo, "cy")) and was_ranked(cy, send_raid(cy, "bo"))
+  })
+}
+
+test "a ranked raid scores the places of the snails that arrived, and a friendly scores none" {
+  from_monday_noon(() => {
+    (ann, bo) = (sign_up("ann"), sign_up("bo"))
+    (kind, places) = each(("garden", 1), ("grove", 2), ("roman", 3))
+    friendly = send_raid(ann, "bo", wave_of(3, kind))
+
+    // Dawn catches the Roman.
+    late = `,{"kind":"roman","count":1,"start":299}]`
+    _ = send_raid(bo, "ann", wave_of(3, kind).replace("]", late))
+    wait(day)
+
+    expect ann.get(friendly).json_at("raid.score")
+      == `{"arrivals":3,"eaten":3,"lettuces_left":9,"raider_seeds":5,"defender_seeds":2,"points":0}`
+    ranked = ann.get("/raids")
+    expect ranked.int_at("raids.0.score.points") == 3 * places
+    expect ranked.int_at("raids.0.score.eaten") == 3
+    expect ranked.int_at("raids.0.score.raider_seeds") == 5
   })
 }

@@ -159,6 +159,7 @@ pub State is saved_state.Stored {
       outcome.eaten <= min(arrivals, orders.lettuces)
         and outcome.raider_seeds == 2 + arrivals
         and outcome.defender_seeds == 2 + outcome.replay.tracks.size - arrivals
+        and outcome.points == if orders.is_ranked { outcome.replay.places_arrived() } else { 0 }
     })
 
     kept_is_scored = tx.keeps_rule("a report's score follows from its replay", is_scored)

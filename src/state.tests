@@ -163,6 +163,7 @@ test "a report's score follows from its replay" {
     Outcome { ..fair, eaten: 2 },
     Outcome { ..fair, raider_seeds: 4 },
     Outcome { ..fair, defender_seeds: 1 },
+    Outcome { ..fair, points: 1 },
   )
 
   expect broken_by(raid_sent(), "", state => state.raids.put("1", Raid { orders, outcome }), dusk)
