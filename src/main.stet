@@ -12,6 +12,7 @@ import server/saved_state
 import ./accounts
 import ./garden
 import ./garden_routes
+import ./league_routes
 import ./nightfall
 import ./raid_routes
 import ./raiding
@@ -42,6 +43,7 @@ fn add_game_routes(edit router: http.Router<Text>) {
   garden_routes.add_routes(edit router)
   rival_routes.add_routes(edit router)
   raid_routes.add_routes(edit router)
+  league_routes.add_routes(edit router)
   router.health("/healthz", () => true)
 }
 

@@ -183,12 +183,13 @@ test "a third player can't tell that a raid was sent" with scenarios {
   })
 }
 
-// Everyone may see how many lettuces are left, so both of these raids eat five.
-test "a third player learns nothing of a night but the lettuce count" with scenarios {
+// Everyone may see the lettuces that are left and the league, so both raids eat 5 and score 12.
+test "a third player learns nothing of a night but the lettuce count and the totals"
+    with scenarios {
   set_time_limit(2m)
   two_worlds.run(without_rehearsals, worlds => {
     (ann, cy) = after_a_night()
-    groves = `{"rival":"bo","waves":[{"kind":"grove","count":5,"start":0}]}`
+    groves = `{"rival":"bo","waves":[{"kind":"grove","count":6,"start":0}]}`
     _ = worlds.secretly_either(
       owner: ann,
       outsiders: [cy],
@@ -241,6 +242,7 @@ test "each route keeps players apart" with scenarios {
   access_test.run(with_server, set_up_customer, [
     :shared("/gardens/*"),                  // Anyone may scout any bed,
     :shared_input("POST /raids", "rival"),  // and raid it.
+    :shared("/league/*"),
   ])
 }
 

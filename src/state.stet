@@ -5,6 +5,7 @@ import ./garden { Garden, lettuce_price, max_lettuces, starting_seeds }
 import ./layout { Layout, price_of_change }
 import ./night
 import ./raid { Raid }
+import ./week { Week }
 
 pub data GardenIndexes { name: store.Index<Text> }
 
@@ -18,6 +19,8 @@ pub data RaidIndexes {
   unsettled: store.Index<Text>,  // by either player
   due: store.Due,
   ranked_on: store.Index<(Text, Moment)>,  // by defender and night
+  awaited_in: store.Index<Week>,           // ranked, and not yet settled
+  counted_in: store.Index<Week>,           // ranked, and settled
 }
 
 pub RaidIndexes is store.Indexes<Text, Raid> {
@@ -31,7 +34,11 @@ pub RaidIndexes is store.Indexes<Text, Raid> {
       @due.add(raid.orders.due_at)
     }
 
-    if raid.orders.is_ranked { @ranked_on.add((raid.orders.defender, raid.orders.due_at)) }
+    if raid.orders.is_ranked {
+      @ranked_on.add((raid.orders.defender, raid.orders.due_at))
+      week = Week.of(raid.orders.due_at)
+      if raid.outcome is none { @awaited_in.add(week) } else { @counted_in.add(week) }
+    }
   }
 }
 
@@ -59,6 +66,11 @@ pub fn State.has_overdue_raid(self, player: Str, now: Moment) -> Bool {
   }
 
   @raids.all_with_key(it => it.unsettled, player).any(row => row.value().orders.due_at <= now)
+}
+
+// Returns whether the week has ended, and all of its ranked raids are settled.
+pub fn State.is_final(self, week: Week, now: Moment) -> Bool {
+  week < Week.of(now) and @raids.count_by(it => it.awaited_in, week) == 0
 }
 
 // Every move that a player makes goes through here, since any of them counts as returning.

@@ -1,0 +1,149 @@
+import json
+import tasks
+import server/scenarios { TestClient, anonymous, day, hour, wait }
+import ./playing {
+  bunch, from_monday_noon, log_in, raid_on, send_raid, set_clock, sign_up, stock, tend, wave_of,
+}
+
+with scenarios
+
+// Returns each row's rank, name, scored, conceded and net.
+fn rows_in(player: TestClient, path: Str = "/league") -> List<(Int, Text, Int, Int, Int)> {
+  json.decode<League>(player.get(path).body).table
+    .map(row => (row.rank, row.name, row.scored, row.conceded, row.net))
+}
+
+const readme_layout = `{"rows":["...#.......","...........","...#..#####","G..=..=...L","...#..#####","...#.......","...#......."],"ducks":[{"from":{"x":7,"y":3},"to":{"x":9,"y":3}}]}`
+
+test "every player is shown the same table, in which a stopped snail counts" {
+  from_monday_noon(() => {
+    (ann, bo, cy) = (sign_up("ann"), sign_up("bo"), sign_up("cy"))
+    expect bo.put("/garden/layout", readme_layout).status() == 200
+    raids = [send_raid(ann, "bo", wave_of(4, "roman")), send_raid(bo, "ann", wave_of(6, "grove"))]
+    for raid in raids { expect ann.get(raid).json_at("raid.ranked") == "true" }
+    set_clock("2027-01-05T02:59:59Z")
+    expect ann.get("/league").body == `{"week":"2027-01-04","final":false,"table":[]}`
+
+    wait(hour)
+    expect raids.map(raid => ann.get(raid).int_at("raid.score.arrivals")) == [3, 6]
+    expect raids.map(raid => ann.get(raid).int_at("raid.score.points")) == [9, 12]
+    for player in [ann, bo, cy] {
+      for path in ["/league", "/league/2027-01-04"] {
+        expect player.get(path).body
+          == `{"week":"2027-01-04","final":false,"table":[`
+            + `{"rank":1,"name":"bo","scored":12,"conceded":9,"net":3},`
+            + `{"rank":2,"name":"ann","scored":9,"conceded":12,"net":-3}]}`
+      }
+    }
+
+    for raid in raids { expect cy.get(raid).status() == 404 }
+  })
+}
+
+test "a friendly eats and pays, but isn't in the table" {
+  from_monday_noon(() => {
+    (ann, bo, cy) = (sign_up("ann"), sign_up("bo"), sign_up("cy"))
+    friendly = send_raid(ann, "bo", bunch)
+    wait(hour)
+    _ = tend(bo)
+    _ = send_raid(cy, "bo", wave_of(2))
+    wait(day)
+
+    report = ann.get(friendly)
+    expect report.json_at("raid.ranked") == "false" and stock(bo).0 == 7
+    expect ["arrivals", "points", "raider_seeds"].map(it => report.int_at("raid.score.{it}"))
+      == [12, 0, 14]
+    expect rows_in(ann) == [(1, "cy", 2, 0, 2), (2, "bo", 0, 2, -2)]
+  })
+}
+
+test "an absent player concedes on two nights, even if they look at the league" {
+  from_monday_noon(() => {
+    (ann, bo) = (sign_up("ann"), sign_up("bo"))
+    set_clock("2027-01-05T03:00:00Z")
+    _ = tend(bo)
+    wait(9h)
+    first = send_raid(ann, "bo", bunch)
+    wait(day)
+    second = send_raid(ann, "bo", bunch)
+    wait(day)
+
+    looker = log_in("bo")
+    expect looker.get("/league").status() == 200
+    expect looker.post("/garden/plant", `{"count":6}`).text_at("error") == "no_room"
+    third = send_raid(ann, "bo", bunch)
+    wait(day)
+
+    expect [first, second, third].map(raid => ann.get(raid).int_at("raid.score.points"))
+      == [12, 12, 0]
+    expect ann.get(second).int_at("raid.score.eaten") == 0
+    expect rows_in(ann) == [(1, "ann", 24, 0, 24), (2, "bo", 0, 24, -24)]
+  })
+}
+
+test "a gang that raids at once scores in full, and its victim concedes the highest three" {
+  from_monday_noon(() => {
+    ed = sign_up("ed")
+    _ = tend(ed)
+    gang = [(sign_up("ann"), 2), (sign_up("bo"), 12), (sign_up("cy"), 12), (sign_up("di"), 7)]
+    _ = simulate(only: [], () => {
+      tasks.map_index(4, i => gang[i].0.post("/raids", raid_on("ed", wave_of(gang[i].1))))
+    })
+
+    wait(day)
+    expect stock(ed).0 == 7
+    expect rows_in(ed) == [
+      (1, "bo", 12, 0, 12),
+      (1, "cy", 12, 0, 12),
+      (3, "di", 7, 0, 7),
+      (4, "ann", 2, 0, 2),
+      (5, "ed", 0, 31, -31),
+    ]
+  })
+}
+
+test "players who tie come in the order of the list of gardens" {
+  from_monday_noon(() => {
+    names = ["bo", "Zed", "ann2", "ann_", "Cy", "ann10", "ann"]
+    players = names.map(name => sign_up(name))
+    for player in players { _ = tend(player) }
+    for at, player in players {
+      _ = send_raid(player, names[(at + 1) % names.size], wave_of(1))
+    }
+
+    wait(day)
+
+    list = players[0].get("/gardens")
+    expect rows_in(players[0])
+      == List.filled_by(names.size, at => (1, list.text_at("gardens.{at}.name"), 1, 1, 0))
+  })
+}
+
+test "a raid belongs to the week in which it's due" {
+  from_monday_noon(() => {
+    (ann, bo) = (sign_up("ann"), sign_up("bo"))
+    set_clock("2027-01-10T12:00:00Z")
+    _ = tend(bo)
+    _ = send_raid(ann, "bo", bunch)
+    for step in [13h, 11h] {
+      wait(step)
+      expect ann.get("/league/2027-01-04").body == `{"week":"2027-01-04","final":true,"table":[]}`
+    }
+
+    expect rows_in(ann, "/league/2027-01-11") == [(1, "ann", 12, 0, 12), (2, "bo", 0, 12, -12)]
+  })
+}
+
+test "a week has to be a Monday that has come" {
+  from_monday_noon(() => {
+    ann = sign_up("ann")
+    for name in ["2027-01-05", "2027-1-4", "2027-02-29", "last", "2027-01-12"] {
+      refusal = ann.get("/league/{name}")
+      expect refusal.status() == 400 and refusal.text_at("error") == "bad_week"
+    }
+
+    expect ann.get("/league/2027-01-11").status() == 404
+    expect ann.get("/league/2026-12-28").body == `{"week":"2026-12-28","final":true,"table":[]}`
+    for path in ["/league", "/league/2027-01-04"] { expect anonymous().get(path).status() == 401 }
+  })
+}
