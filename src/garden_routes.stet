@@ -6,6 +6,7 @@ import server/saved_state { Tx }
 import server/verbs { Verbs }
 import ./film { film }
 import ./garden { Refusal }
+import ./league
 import ./moves
 import ./night
 import ./nightfall
@@ -35,9 +36,10 @@ data OwnGarden is Json {
   next_harvest: Moment,
   layout: Plan,
   resting: Bool,
+  rosettes: Int,
 }
 
-fn own_view(state: State, player: Str, tonight: Moment) -> OwnGarden {
+fn own_view(state: State, player: Str, now: Moment, tonight: Moment) -> OwnGarden {
   own = state.garden_of(player)
   OwnGarden {
     name: own.name,
@@ -47,16 +49,18 @@ fn own_view(state: State, player: Str, tonight: Moment) -> OwnGarden {
     next_harvest: own.next_harvest,
     layout: plan_of(own.layout),
     resting: ranking.is_resting(state, player, tonight),
+    rosettes: league.rosettes(state, own.name, league.unsaved_winners(state, now)),
   }
 }
 
 fn show_own(caller: SignedIn<Text>, request: Request) -> OwnGarden {
-  tonight = nightfall.next_after(Clock.now())
-  database.read(request, state => own_view(state, caller.id, tonight))
+  now = Clock.now()
+  tonight = nightfall.next_after(now)
+  database.read(request, state => own_view(state, caller.id, now, tonight))
 }
 
 fn after_move(state: State, tx: Tx) -> Response {
-  http.json_of(200, own_view(state, tx.user_id, nightfall.next_after(tx.now)))
+  http.json_of(200, own_view(state, tx.user_id, tx.now, nightfall.next_after(tx.now)))
 }
 
 fn lay_out(caller: SignedIn<Text>, request: Request, plan: Plan) -> Response {

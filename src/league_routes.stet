@@ -2,6 +2,8 @@
 import error
 import json { Json }
 import server/http { Request, SignedIn }
+import server/jobs
+import server/saved_state { Tx }
 import server/verbs { Verbs }
 import ./league
 import ./standings { Row }
@@ -11,7 +13,12 @@ import ./week { Week }
 pub fn add_routes(edit router: http.Router<Text>) {
   router.read("GET /league", show_present)
   router.read("GET /league/:week", show_named)
+  router.background(
+    () => jobs.when_due(database, state => state.weeks.times(it => it.closes), close)
+  )
 }
+
+fn close(edit state: State, edit tx: Tx, week: Week) { league.close(edit state, week, tx.now) }
 
 data League is Json { week: Text, final: Bool, table: List<Row> }
 
@@ -33,6 +40,8 @@ fn show_named(_: SignedIn<Text>, request: Request, week: Str) -> League {
     else fail error.bad_request("a week is named by its Monday, as in 2027-01-04", code: "bad_week")
 
   now = Clock.now()
-  if now < named.starts { fail error.not_found() }
-  database.read(request, state => league_view(state, named, now))
+  database.read(request, state => {
+    if now < named.starts and not state.is_closed(named) { fail error.not_found() }
+    league_view(state, named, now)
+  })
 }

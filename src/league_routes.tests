@@ -1,8 +1,10 @@
 import json
+import sim
 import tasks
-import server/scenarios { TestClient, anonymous, day, hour, wait }
+import server/scenarios { TestClient, anonymous, day, hour, kill, set_disk_fault, start, wait }
 import ./playing {
-  bunch, from_monday_noon, log_in, raid_on, send_raid, set_clock, sign_up, stock, tend, wave_of,
+  bunch, from_monday_noon, garden_field, log_in, raid_on, send_once_up, send_raid, set_clock,
+  sign_up, stock, tend, wave_of,
 }
 
 with scenarios
@@ -11,6 +13,10 @@ with scenarios
 fn rows_in(player: TestClient, path: Str = "/league") -> List<(Int, Text, Int, Int, Int)> {
   json.decode<League>(player.get(path).body).table
     .map(row => (row.rank, row.name, row.scored, row.conceded, row.net))
+}
+
+fn rosettes_of(players: [TestClient]) -> List<Int> {
+  players.map(it => garden_field(it, players[0], "rosettes").to_int() else panic("not a number"))
 }
 
 const readme_layout = `{"rows":["...#.......","...........","...#..#####","G..=..=...L","...#..#####","...#.......","...#......."],"ducks":[{"from":{"x":7,"y":3},"to":{"x":9,"y":3}}]}`
@@ -131,6 +137,7 @@ test "a raid belongs to the week in which it's due" {
     }
 
     expect rows_in(ann, "/league/2027-01-11") == [(1, "ann", 12, 0, 12), (2, "bo", 0, 12, -12)]
+    expect rosettes_of([ann, bo]) == [0, 0]
   })
 }
 
@@ -145,5 +152,126 @@ test "a week has to be a Monday that has come" {
     expect ann.get("/league/2027-01-11").status() == 404
     expect ann.get("/league/2026-12-28").body == `{"week":"2026-12-28","final":true,"table":[]}`
     for path in ["/league", "/league/2027-01-04"] { expect anonymous().get(path).status() == 401 }
+  })
+}
+
+test "the winners have a rosette from the moment that the week ends, even on a full disk" {
+  from_monday_noon(() => {
+    players = ["ann", "bo", "cy", "di"].map(name => sign_up(name))
+    for player in players { _ = tend(player) }
+    for at, (rival, snails) in [("bo", 5), ("ann", 5), ("di", 12), ("cy", 12)] {
+      _ = send_raid(players[at], rival, wave_of(snails))
+    }
+
+    wait(6 * day)
+    (ann, stocks) = (players[0], players.map(player => stock(player)))
+    rows: List<(Int, Text, Int, Int, Int)> = [
+      (1, "cy", 12, 12, 0),
+      (1, "di", 12, 12, 0),
+      (3, "ann", 5, 5, 0),
+      (3, "bo", 5, 5, 0),
+    ]
+    expect rows_in(ann) == rows and rosettes_of(players) == [0, 0, 0, 0]
+    if each(false, true) { set_disk_fault(:full) }
+    set_clock("2027-01-10T23:59:59.998Z")
+    (week, list) = tasks.all(() => ann.get("/league"), () => ann.get("/gardens"))
+    expect week.text_at("week") == "2027-01-04" and week.json_at("final") == "false"
+    expect not list.contains(`"rosettes":1`)
+
+    set_clock("2027-01-11T00:00:00Z")
+    for _ in 0..2 {
+      expect ann.get("/league/2027-01-04").json_at("final") == "true"
+      expect rosettes_of(players) == [0, 0, 1, 1] and rows_in(ann, "/league/2027-01-04") == rows
+      expect players.map(player => stock(player)) == stocks
+      expect ann.get("/league").body == `{"week":"2027-01-11","final":false,"table":[]}`
+      wait(hour)
+      set_disk_fault(:ok)
+    }
+
+    expect tend(players[2]).int_at("rosettes") == 1
+  })
+}
+
+// Returns Ann and Bo. Her raid on him is due on the last night of the week.
+fn raid_on_saturday() -> (TestClient, TestClient) {
+  set_clock("2027-01-09T12:00:00Z")
+  (ann, bo) = (sign_up("ann"), sign_up("bo"))
+  _ = tend(bo)
+  _ = send_raid(ann, "bo", bunch)
+  (ann, bo)
+}
+
+const won_by_ann = `{"week":"2027-01-04","final":true,"table":[`
+  + `{"rank":1,"name":"ann","scored":12,"conceded":0,"net":12},`
+  + `{"rank":2,"name":"bo","scored":0,"conceded":12,"net":-12}]}`
+
+const undecided = `{"week":"2027-01-04","final":false,"table":[]}`
+
+test "a week whose last night was missed is final once that's settled, and not before" {
+  from_monday_noon(() => {
+    (ann, bo) = raid_on_saturday()
+    kill()
+    wait(3 * day)
+    look = ann.new_request("GET", "/league/2027-01-04", "")
+    sim.set_max_delay(100ms)
+    first = simulate(only: [], () => tasks.all(() => start([]), () => send_once_up(look)).1)
+    expect first.body == undecided or first.body == won_by_ann
+
+    wait(1m)
+    for is_restarted in [false, true] {
+      if is_restarted {
+        _ = sign_up("cy")
+        start([])
+      }
+
+      expect ann.get("/league/2027-01-04").body == won_by_ann and rosettes_of([ann, bo]) == [1, 0]
+      expect rows_in(ann, "/league/2027-01-11").is_empty()
+    }
+  })
+}
+
+test "a look doesn't wait for a raid that can't be saved, and nobody has won until it is" {
+  from_monday_noon(() => {
+    (ann, bo) = raid_on_saturday()
+    set_disk_fault(:full)
+    wait(9 * day)
+    asked_at = Clock.now()
+    expect ann.get("/league/2027-01-04").body == undecided and rosettes_of([ann, bo]) == [0, 0]
+    expect ann.get("/league/2027-01-11").json_at("final") == "true"
+    expect Clock.now() - asked_at < 1s
+
+    set_disk_fault(:ok)
+    wait(10m)
+    expect ann.get("/league/2027-01-04").body == won_by_ann and rosettes_of([ann, bo]) == [1, 0]
+  })
+}
+
+// `simulate` runs this many times, with a crash, a power loss or a bad disk at each step in turn.
+test "whatever fails as a week ends, its winner gets one rosette" {
+  set_time_limit(120s)
+  from_monday_noon(() => {
+    (ann, bo) = raid_on_saturday()
+    set_clock("2027-01-11T00:00:00Z")
+    simulate(() => wait(4s))
+    wait(10m)
+    set_clock("2027-01-12T12:00:00Z")  // The date may have jumped.
+    expect ann.get("/league/2027-01-04").body == won_by_ann and rosettes_of([ann, bo]) == [1, 0]
+  })
+}
+
+test "setting the clock back doesn't reopen a final week, even an empty one" {
+  from_monday_noon(() => {
+    (ann, bo) = raid_on_saturday()
+    wait(10 * day)
+    (name, back_to) =
+      each(("2027-01-04", "2027-01-05T12:00:00Z"), ("2027-01-11", "2027-01-12T12:00:00Z"))
+    was = ann.get("/league/{name}").body
+
+    set_clock(back_to)
+    expect tend(ann).json_at("resting") == "true"
+    expect bo.post("/raids", raid_on("ann", bunch)).json_at("raid.ranked") == "false"
+    wait(day)
+    expect ann.get("/league").body == was and rosettes_of([ann, bo]) == [1, 0]
+    expect ann.get("/league/2027-01-11").json_at("final") == "true"
   })
 }

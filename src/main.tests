@@ -78,14 +78,15 @@ test "a player can scout every bed, but sees nobody's seeds" with scenarios {
     (bo, ann) = (sign_up("bo"), sign_up("ann"))
     expect bo.put("/garden/layout", fortress()).status() == 200
     expect ann.get("/gardens/bo").body
-      == "\{\"name\":\"bo\",\"lettuces\":12,\"layout\":{fortress()},\"resting\":false}"
+      == "\{\"name\":\"bo\",\"lettuces\":12,\"layout\":{fortress()},\"resting\":false,\"rosettes\":0}"
     expect ann.get("/gardens/cy").status() == 404
     expect anonymous().get("/gardens/bo").status() == 401
 
     first = ann.get("/gardens?limit=1")
-    expect first.json_at("gardens") == `[{"name":"ann","lettuces":12,"resting":true}]`
+    expect first.json_at("gardens") == `[{"name":"ann","lettuces":12,"resting":true,"rosettes":0}]`
     rest = ann.get("/gardens?from={first.text_at("next")}")
-    expect rest.body == `{"gardens":[{"name":"bo","lettuces":12,"resting":false}],"next":null}`
+    expect rest.body
+      == `{"gardens":[{"name":"bo","lettuces":12,"resting":false,"rosettes":0}],"next":null}`
   })
 }
 

@@ -5,7 +5,9 @@ import server/scenarios {
   Call, Reply, TestClient, checkpoint, day, kill, set_disk_fault, start, wait,
 }
 import ./main
-import ./playing { bunch, fortress, log_in, plan_json, raid_on, send_raid, sign_up, stock, tend }
+import ./playing {
+  bunch, fortress, log_in, plan_json, raid_on, send_once_up, send_raid, sign_up, stock, tend,
+}
 
 with scenarios
 
@@ -22,14 +24,6 @@ fn after_a_missed_night(move: Call) -> Reply {
   wait(day)
   sim.set_max_delay(100ms)
   simulate(only: [], () => tasks.all(() => start([]), () => send_once_up(move)).1)
-}
-
-fn send_once_up(call: Call) -> Reply {
-  loop {
-    reply = scenarios.send_unlogged(call)
-    if reply.end is :status(_) { return reply }
-    _ = tasks.sleep(1ms)
-  }
 }
 
 // Returns the lettuces, how many of them are at risk, and the seeds.

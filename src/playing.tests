@@ -1,7 +1,8 @@
 // Helpers for the tests that run the real server on a simulated network, disk and clock.
 import json
+import tasks
 import time
-import server/scenarios { Reply, TestClient, anonymous, as_user, move_clock, start }
+import server/scenarios { Call, Reply, TestClient, anonymous, as_user, move_clock, start }
 import ./main
 import ./plan { Duck, Plan, Spot }
 
@@ -80,4 +81,12 @@ pub fn garden_field(player: TestClient, scout: TestClient, field: Str) -> Text {
     .filter(entry => list.text_at("{entry}.name") == player.name)
   expect listed.map(entry => list.json_at("{entry}.{field}")) == [shown]
   shown
+}
+
+pub fn send_once_up(call: Call) -> Reply {
+  loop {
+    reply = scenarios.send_unlogged(call)
+    if reply.end is :status(_) { return reply }
+    _ = tasks.sleep(1ms)
+  }
 }

@@ -5,6 +5,7 @@ import ./raid { Orders, Outcome, Raid }
 import ./ranking
 import ./snails { Basket }
 import ./state { State }
+import ./week { Week }
 
 const raids_a_night = 3
 
@@ -54,6 +55,7 @@ pub fn send(
 
   raid = Raid { orders }
   state.raids.insert(id, raid)
+  if raid.orders.is_ranked { state.open_week(Week.of(due_at)) }
   state.make_move(raider, now, _ => {})
   raid
 }

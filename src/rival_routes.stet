@@ -3,6 +3,7 @@ import error
 import json { Json }
 import server/http { Request, SignedIn }
 import server/verbs { Verbs }
+import ./league
 import ./nightfall
 import ./plan { Plan, plan_of }
 import ./ranking
@@ -16,18 +17,21 @@ pub fn add_routes(edit router: http.Router<Text>) {
 type PageSize = Int where 1 <= it <= 200
 pub data Paging is http.Query { from: Text = "", limit: PageSize = 50 }
 
-data Listed { name: Text, lettuces: Int, resting: Bool }
+data Listed { name: Text, lettuces: Int, resting: Bool, rosettes: Int }
 data Gardens { gardens: List<Listed>, next: Text? }
 Gardens is Json { writes_null = true }
 
 fn list(_: SignedIn<Text>, request: Request, paging: Paging) -> Gardens {
-  tonight = nightfall.next_after(Clock.now())
+  now = Clock.now()
+  tonight = nightfall.next_after(now)
   database.read(request, state => {
+    unsaved_winners = league.unsaved_winners(state, now)
     page = state.gardens.all_by(it => it.name).page(paging.from, paging.limit, (player, garden) => {
       Listed {
         name: garden.name,
         lettuces: garden.lettuces,
         resting: ranking.is_resting(state, player, tonight),
+        rosettes: league.rosettes(state, garden.name, unsaved_winners),
       }
     })
 
@@ -35,10 +39,11 @@ fn list(_: SignedIn<Text>, request: Request, paging: Paging) -> Gardens {
   })
 }
 
-data Scouted is Json { name: Text, lettuces: Int, layout: Plan, resting: Bool }
+data Scouted is Json { name: Text, lettuces: Int, layout: Plan, resting: Bool, rosettes: Int }
 
 fn show(_: SignedIn<Text>, request: Request, name: Str) -> Scouted {
-  tonight = nightfall.next_after(Clock.now())
+  now = Clock.now()
+  tonight = nightfall.next_after(now)
   database.read(request, state => {
     player = error.found(state.player_named(name))
     rival = state.garden_of(player)
@@ -47,6 +52,7 @@ fn show(_: SignedIn<Text>, request: Request, name: Str) -> Scouted {
       lettuces: rival.lettuces,
       layout: plan_of(rival.layout),
       resting: ranking.is_resting(state, player, tonight),
+      rosettes: league.rosettes(state, rival.name, league.unsaved_winners(state, now)),
     }
   })
 }

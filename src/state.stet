@@ -42,10 +42,26 @@ pub RaidIndexes is store.Indexes<Text, Raid> {
   }
 }
 
+// A week is closed a moment after it becomes final. That saves its winners' names, so that nothing
+// has to look back at it, and keeps it final if the clock is set back.
+pub type WeekStatus = open(close_at: Moment) | closed(winners: List<Text>)
+
+pub data WeekIndexes { closes: store.Due, winner: store.Index<Text> }
+
+pub WeekIndexes is store.Indexes<Week, WeekStatus> {
+  fn add_keys(edit self, _week: Week, status: WeekStatus) {
+    match status {
+      :open(close_at) => @closes.add(close_at)
+      :closed(winners) => for name in winners { @winner.add(name) }
+    }
+  }
+}
+
 pub type State {
   // A garden's key is its player's id.
   pub gardens: store.Table<Text, Garden, store.InMemory, GardenIndexes> = store.Table(),
   pub raids: store.Table<Text, Raid, store.InMemory, RaidIndexes> = store.Table(),
+  pub weeks: store.Table<Week, WeekStatus, store.InMemory, WeekIndexes> = store.Table(),
 }
 
 pub State is store.Tables
@@ -70,7 +86,16 @@ pub fn State.has_overdue_raid(self, player: Str, now: Moment) -> Bool {
 
 // Returns whether the week has ended, and all of its ranked raids are settled.
 pub fn State.is_final(self, week: Week, now: Moment) -> Bool {
-  week < Week.of(now) and @raids.count_by(it => it.awaited_in, week) == 0
+  (week < Week.of(now) or @is_closed(week)) and @raids.count_by(it => it.awaited_in, week) == 0
+}
+
+pub fn State.is_closed(self, week: Week) -> Bool {
+  @weeks.read(week, it => it is :closed(_)) else false
+}
+
+// Sees to it that the week will be closed.
+pub fn State.open_week(edit self, week: Week) {
+  if not @weeks.has(week) { @weeks.insert(week, :open(week.ends())) }
 }
 
 // Every move that a player makes goes through here, since any of them counts as returning.
@@ -90,8 +115,13 @@ pub fn State.player_named(self, name: Str) -> Text? {
 pub State is saved_state.Stored {
   keeps_members = true
 
+  // So even a week with no raids is closed. Closing one is a change, which opens the next.
+  fn add_to_change(_before: State, edit after: State, edit tx: Tx) {
+    after.open_week(Week.of(tx.now))
+  }
+
   fn rules(before: State, after: State, edit tx: Tx) {
-    State { gardens, raids } = after  // A new table won't compile until it's listed here.
+    State { gardens, raids, weeks } = after  // A new table won't compile until it's listed here.
 
     // A change that's made for nobody is a night's work, which may take lettuces and give seeds.
     only_own = gardens.all_changes(before.gardens, (owner, old_garden, new_garden) => {
@@ -245,7 +275,38 @@ pub State is saved_state.Stored {
     kept_seeds_add_up = tx.keeps_rule("each player's seeds are accounted for", seeds_add_up)
     proved require kept_seeds_add_up
 
-    // A player with an overdue raid may change nothing. They can still log in, which edits no row.
+    // A table is made from its week's ranked raids, and from names, which never change.
+    stays_final = raids.all_changes(before.raids, (_, _, new_raid) => {
+      orders = new_raid?.orders else return false
+      not orders.is_ranked or not before.is_final(Week.of(orders.due_at), tx.now)
+    })
+
+    kept_stays_final = tx.keeps_rule("a final week's raids never change", stays_final)
+    proved require kept_stays_final
+
+    closes_once = weeks.all_changes(before.weeks, (week, old_status, new_status) => {
+      match (old_status, new_status) {
+        (_, none) => false
+        (some(:closed(_)), _) => new_status == old_status
+        (_, some(:closed(_))) => before.is_final(week, tx.now)
+        (_, some(:open(_))) => true
+      }
+    })
+
+    kept_closes_once = tx.keeps_rule("a week is closed once, when it's final", closes_once)
+    proved require kept_closes_once
+
+    // Otherwise its winners would never get their rosettes.
+    has_week = raids.all_changes(before.raids, (_, old_raid, new_raid) => {
+      (none, some(raid)) = (old_raid, new_raid) else return true
+      not raid.orders.is_ranked or weeks.has(Week.of(raid.orders.due_at))
+    })
+
+    kept_has_week = tx.keeps_rule("a ranked raid opens its week", has_week)
+    proved require kept_has_week
+
+    // A player with an overdue raid may change no garden or raid. They can still log in, which
+    // edits neither.
     night_first = tx.user_id == ""
       or not before.has_overdue_raid(tx.user_id, tx.now)
       or (gardens.all_old_rows(before.gardens, _ => false)

@@ -327,3 +327,43 @@ test "a move comes after its player's overdue raids" {
   expect expected == broken_by(before, player, state => state.raids.put("2", Raid { orders }), at)
   expect is_allowed(before, player, _ => {}, at)  // as when they log in
 }
+
+const first_week = Week.of(Moment.epoch())
+const next_monday = 4 * 24h
+
+fn ranked_raid() -> Raid { Raid { orders: Orders { ..anns_orders(), is_ranked: true } } }
+
+test "a final week's raids never change" {
+  (status, broken) = each(
+    (WeekStatus.open(first_week.ends()), ""),
+    (WeekStatus.closed([]), "a final week's raids never change"),
+  )
+
+  var before = ann_and_bo()
+  before.weeks.put(first_week, status)
+  expect broken_by(before, "ann", state => state.raids.put("1", ranked_raid())) == broken
+  expect is_allowed(before, "ann", state => state.raids.put("1", Raid { orders: anns_orders() }))
+}
+
+test "a week is closed once, when it's final" {
+  rule = "a week is closed once, when it's final"
+  (at, is_ranked) = (each(next_monday - 1ms, next_monday), each(false, true))
+  var before = raid_sent()
+  if is_ranked { before.raids.put("1", ranked_raid()) }
+  expect broken_by(before, "", state => state.weeks.put(first_week, :closed([])), at)
+    == if at == next_monday and not is_ranked { "" } else { rule }
+
+  before.weeks.put(first_week, :closed(["ann"]))
+  for status in [WeekStatus.closed(["bo"]), WeekStatus.open(first_week.ends())] {
+    expect broken_by(before, "", state => state.weeks.put(first_week, status), at) == rule
+  }
+
+  expect broken_by(before, "", state => state.weeks.remove(first_week), at) == rule
+}
+
+test "a ranked raid opens its week" {
+  sent_at = first_week.ends() - 1h
+  raid = Raid { orders: Orders { ..ranked_raid().orders, sent_at, due_at: sent_at + 4h } }
+  expect broken_by(ann_and_bo(), "ann", state => state.raids.put("1", raid), next_monday - 1h)
+    == "a ranked raid opens its week"
+}

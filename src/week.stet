@@ -11,6 +11,8 @@ pub fn Week.of(moment: Moment) -> Week {
   Week { starts: (moment + monday_to_epoch).round_down(length) - monday_to_epoch }
 }
 
+pub fn Week.ends(self) -> Moment { @starts + length }
+
 // A week is named by its Monday, as in 2027-01-04.
 pub fn Week.name(self) -> Text { "{time.date(@starts)}" }
 
