@@ -1,12 +1,14 @@
 import ./garden { Garden }
 import ./layout { Grounds, Layout }
+import ./league
 import ./snails { Wave }
+import ./standings { Counted }
 
 type Player = ann | bo | cy
 type Few = Int where 1 <= it <= 4
 
 // Raids may be settled late, or out of order. In a `slow_night` only the newest is, until one of
-// another's players wants to move.
+// another's players wants to move. Weeks may be closed late too.
 type Move =
   | raid(Player, Player, Few)
   | plant(Player, Few)
@@ -14,11 +16,12 @@ type Move =
   | tend(Player)
   | night
   | slow_night
+  | close_weeks
 
 fn Move.player(self) -> Player? {
   match self {
     :raid(player, _, _) | :plant(player, _) | :fence(player) | :tend(player) => player
-    :night | :slow_night => none
+    :night | :slow_night | :close_weeks => none
   }
 }
 
@@ -49,7 +52,18 @@ data Model {
   lost: Int = 0,
   is_fenced: Bool = false,
   may_gather: Bool = true,
+  nights_away: Int? = none,  // since their last move
+  conceded_on: Set<Moment> = Set(),
 }
+
+fn Model.come_back(edit self) {
+  @lost = 0
+  @nights_away = 0
+  @conceded_on = Set()
+}
+
+// Moves are made at nightfall here, so tonight is 24 or 48 hours after one, or else too late.
+fn Model.is_resting(self) -> Bool { @nights_away is not some(0 | 1) }
 
 data Sent { turn: Int, raider: Int, defender: Int, snails: Int, bed: Model, due_at: Moment }
 
@@ -58,12 +72,25 @@ fn Sent.holds_up(self, player: Player, now: Moment) -> Bool {
 }
 
 // Settles a raid, both in the game and in the model.
-fn play_out(sent: Sent, edit state: State, edit models: List<Model>, now: Moment) {
+fn play_out(
+  sent: Sent,
+  edit state: State,
+  edit models: List<Model>,
+  edit counted: List<Counted>,
+  now: Moment,
+) {
   for _ in 0..2 { settle(edit state, "{sent.turn}", now) }  // The second does nothing.
   arrivals = if sent.bed.is_fenced { max(sent.snails - 3, 0) } else { sent.snails }
   models[sent.raider].seeds += 2 + arrivals
   edit victim = models[sent.defender]
   victim.seeds += 2 + sent.snails - arrivals
+  if not sent.bed.is_resting() {
+    (raider, defender) = (Player.all[sent.raider].name, Player.all[sent.defender].name)
+    counted.push(Counted { raider, defender, night: sent.due_at, points: arrivals })
+    victim.conceded_on.add(sent.due_at)
+    expect victim.conceded_on.size <= 2
+  }
+
   for _ in 0..arrivals {
     if victim.lost == 5 { break }
     meal = victim.lettuces.find_where(planted_in => planted_in < sent.turn) else break
@@ -72,19 +99,44 @@ fn play_out(sent: Sent, edit state: State, edit models: List<Model>, now: Moment
   }
 }
 
+// The game begins on Thursday, January 1, 1970, and runs for at most 40 nights.
+const mondays = List.filled_by(7, n => Moment.epoch() + (7 * n - 3) * 24h)
+
+// standings.tests has the model of a table. This is about which raids are in it, and who wins.
+fn check_league(state: State, counted: [Counted], pending: [Sent], now: Moment) {
+  var winners = List<Text>()
+  for starts in mondays {
+    (week, ends) = (Week { starts }, starts + 7 * 24h)
+    rows = standings.table_of(standings.totals_of(counted.filter(it => starts <= it.night < ends)))
+    is_final =
+      now >= ends and not pending.any(it => starts <= it.due_at < ends and not it.bed.is_resting())
+    expect league.table_for(state, week) == rows and state.is_final(week, now) == is_final
+    if is_final {
+      winners += rows.filter(row => row.rank == 1).map(row => row.name)
+    }
+  }
+
+  for player in Player.all {
+    expect league.rosettes(state, player.name, league.unsaved_winners(state, now))
+      == winners.count(name => name == player.name)
+  }
+}
+
 test "the game agrees with a plain model" (moves: [Move; 40]) {
   var state = State {}, now = Moment.epoch()
   at_first = each(12, 4, 1)  // Raids compete for the same plants only in a thin bed.
   var models = List.filled(3, Model { lettuces: List.filled(at_first, -1) }), pending = List<Sent>()
+  var counted = List<Counted>()
   for player in Player.all {
     state.gardens.put(player.name, garden_with(player.name, at_first))
+    if at_first < 12 { models[Int(player)].come_back() }  // Thinning a bed takes moves.
   }
 
   for turn, move in moves {
     if move.player() is some(player) {
       overdue = pending.filter(sent => sent.holds_up(player, now))
       expect state.has_overdue_raid(player.name, now) == not overdue.is_empty()
-      for sent in overdue { play_out(sent, edit state, edit models, now) }
+      for sent in overdue { play_out(sent, edit state, edit models, edit counted, now) }
       pending.retain(sent => not sent.holds_up(player, now))
     }
 
@@ -101,7 +153,7 @@ test "the game agrees with a plain model" (moves: [Move; 40]) {
         expect is_allowed
         bed = models[defender]
         pending.push(Sent { turn, raider, defender, snails: count, bed, due_at: now + 24h })
-        models[raider].lost = 0
+        models[raider].come_back()
       }
       :plant(player, count) => {
         edit model = models[Int(player)]
@@ -111,8 +163,9 @@ test "the game agrees with a plain model" (moves: [Move; 40]) {
             ..model,
             lettuces: model.lettuces + List.filled(count, turn),
             seeds: model.seeds - 4 * count,
-            lost: 0,
           }
+
+          model.come_back()
         }
       }
       :fence(player) => {
@@ -120,32 +173,37 @@ test "the game agrees with a plain model" (moves: [Move; 40]) {
         (wanted, price) = if model.is_fenced { (Layout.bare(), 0) } else { (fenced(), 9) }
         state.make_move(player.name, now, own => own.lay_out(wanted)) catch _ {}
         if model.seeds >= price {
-          model = Model {
-            ..model,
-            is_fenced: not model.is_fenced,
-            seeds: model.seeds - price,
-            lost: 0,
-          }
+          model = Model { ..model, is_fenced: not model.is_fenced, seeds: model.seeds - price }
+
+          model.come_back()
         }
       }
       :tend(player) => {
         edit model = models[Int(player)]
         state.make_move(player.name, now, own => own.tend(now, now + 24h))
         if model.may_gather { model.seeds += model.lettuces.size }
-        model = Model { ..model, may_gather: false, lost: 0 }
+        model.may_gather = false
+        model.come_back()
       }
       :night | :slow_night => {
         now += 24h
-        for edit model in models { model.may_gather = true }
+        for edit model in models {
+          model.may_gather = true
+          model.nights_away = model.nights_away.map(nights => nights + 1)
+        }
+
         for sent in pending.split_off(if move is :night { 0 } else { max(pending.size - 1, 0) }) {
-          play_out(sent, edit state, edit models, now)
+          play_out(sent, edit state, edit models, edit counted, now)
         }
       }
+      :close_weeks => for week in state.weeks.all().keys() { league.close(edit state, week, now) }
     }
 
+    check_league(state, counted, pending, now)
     for player in Player.all {
       (own, model) = (state.garden_of(player.name), models[Int(player)])
       expect (own.lettuces, own.seeds) == (model.lettuces.size, model.seeds)
+      expect ranking.is_resting(state, player.name, now + 24h) == model.is_resting()
     }
   }
 }
