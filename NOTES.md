@@ -62,6 +62,9 @@
 - A request that repeats an `idempotency-key` isn't a new move, so it doesn't end a rest.
 - A friendly that's still unsettled doesn't keep its week from being final.
 - A player wins a rosette at rank 1 even with a `net` of 0, or with no points at all.
+- If `NIGHTFALL` is after 23:50, a raid may still be being saved as its week ends. So until 10 minutes
+  after that nightfall, a look at gardens or the league waits up to 3 seconds for the week's end to
+  be saved, and otherwise shows the week's last moment.
 - If the server's clock is set back, a final week stays final, and a raid that would fall in it is a
   friendly. So is one that would be due before its defender's last move. But a week that the server
   was stopped for, or that its clock skipped, and that had no ranked raid, is open again.

@@ -7,6 +7,7 @@ import server/verbs { Verbs }
 import ./film { film }
 import ./garden { Refusal }
 import ./league
+import ./looks
 import ./moves
 import ./night
 import ./nightfall
@@ -54,7 +55,7 @@ fn own_view(state: State, player: Str, now: Moment, tonight: Moment) -> OwnGarde
 }
 
 fn show_own(caller: SignedIn<Text>, request: Request) -> OwnGarden {
-  now = Clock.now()
+  now = looks.now()
   tonight = nightfall.next_after(now)
   database.read(request, state => own_view(state, caller.id, now, tonight))
 }

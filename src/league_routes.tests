@@ -275,3 +275,49 @@ test "setting the clock back doesn't reopen a final week, even an empty one" {
     expect ann.get("/league/2027-01-11").json_at("final") == "true"
   })
 }
+
+test "a raid that's still being saved as its week ends doesn't change a final table" {
+  from_monday_noon(() => {
+    start(["NIGHTFALL=23:59:59"])
+    (ann, bo) = (sign_up("ann"), sign_up("bo"))
+    set_clock("2027-01-10T23:59:00Z")
+    _ = tend(bo)
+    set_clock("2027-01-10T23:59:58Z")
+    set_disk_fault(:slow(each(3s, 20s)))
+    (sent, seen) = tasks.all(
+      () => ann.post("/raids", raid_on("bo", bunch)),
+      () => {
+        _ = tasks.sleep(2500ms)
+        bo.get("/league/2027-01-04").body
+      },
+    )
+
+    expect sent.text_at("raid.due_at") == "2027-01-10T23:59:59.000Z"
+    expect seen == undecided or seen == won_by_ann
+    set_disk_fault(:ok)
+    wait(1m)
+    expect bo.get("/league/2027-01-04").body == won_by_ann
+  })
+}
+
+test "a week whose last night is its last minute is still final as it ends" {
+  from_monday_noon(() => {
+    start(["NIGHTFALL=23:59"])
+    (ann, bo) = raid_on_saturday()
+    wait(day)
+    set_clock("2027-01-11T00:00:00Z")
+    expect ann.get("/league/2027-01-04").body == won_by_ann and rosettes_of([ann, bo]) == [1, 0]
+  })
+}
+
+test "a night at midnight on Monday is the first of its week" {
+  from_monday_noon(() => {
+    start(["NIGHTFALL=00:00"])
+    (ann, bo) = raid_on_saturday()
+    wait(day)
+    _ = send_raid(bo, "ann", wave_of(1))
+    wait(day)
+    expect ann.get("/league/2027-01-04").body == won_by_ann
+    expect rows_in(ann) == [(1, "bo", 1, 0, 1), (2, "ann", 0, 1, -1)]
+  })
+}

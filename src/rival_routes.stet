@@ -4,6 +4,7 @@ import json { Json }
 import server/http { Request, SignedIn }
 import server/verbs { Verbs }
 import ./league
+import ./looks
 import ./nightfall
 import ./plan { Plan, plan_of }
 import ./ranking
@@ -22,7 +23,7 @@ data Gardens { gardens: List<Listed>, next: Text? }
 Gardens is Json { writes_null = true }
 
 fn list(_: SignedIn<Text>, request: Request, paging: Paging) -> Gardens {
-  now = Clock.now()
+  now = looks.now()
   tonight = nightfall.next_after(now)
   database.read(request, state => {
     unsaved_winners = league.unsaved_winners(state, now)
@@ -42,7 +43,7 @@ fn list(_: SignedIn<Text>, request: Request, paging: Paging) -> Gardens {
 data Scouted is Json { name: Text, lettuces: Int, layout: Plan, resting: Bool, rosettes: Int }
 
 fn show(_: SignedIn<Text>, request: Request, name: Str) -> Scouted {
-  now = Clock.now()
+  now = looks.now()
   tonight = nightfall.next_after(now)
   database.read(request, state => {
     player = error.found(state.player_named(name))
