@@ -26,6 +26,10 @@ fn winners_of(state: State, week: Week) -> List<Text> {
 
 // Closes the week if it's final, and otherwise leaves its last raids a second to be settled.
 pub fn close(edit state: State, week: Week, now: Moment) {
+  claim if (old state).is_final(week, now) and not (old state).is_closed(week) {
+    state.weeks.row(week) is some(:closed(winners)) and winners == winners_of(old state, week)
+  }
+
   if state.is_closed(week) { return }
   if state.is_final(week, now) {
     state.weeks.put(week, :closed(winners_of(state, week)))

@@ -154,6 +154,14 @@ pub fn raids_for(state: State, player: Str, paging: Paging) -> Raids {
 
   rows = state.raids.all_with_key(it => it.player, player).reversed()
   page = rows.page(paging.from, paging.limit, (id, raid) => listed(state, id, raid))
+  prove every item in page.items {
+    state.raids.row(item.id) is some(raid) and is_in(player, raid)
+  }
+
+  prove every item in page.items {
+    state.raids.row(item.id) is some(raid) and listed(state, item.id, raid) == some(item)
+  }
+
   Raids { raids: page.items, next: page.next }
 }
 

@@ -5,6 +5,7 @@ import ./garden { Garden, lettuce_price, max_lettuces, starting_seeds }
 import ./layout { Layout, price_of_change }
 import ./night
 import ./raid { Raid }
+import ./ranking
 import ./week { Week }
 
 pub data GardenIndexes { name: store.Index<Text> }
@@ -86,6 +87,15 @@ pub fn State.has_overdue_raid(self, player: Str, now: Moment) -> Bool {
 
 // Returns whether the week has ended, and all of its ranked raids are settled.
 pub fn State.is_final(self, week: Week, now: Moment) -> Bool {
+  claim result
+    == ((week < Week.of(now) or @is_closed(week)) and every id: Text {
+      if @raids.row(id) is some(raid)
+          and raid.orders.is_ranked
+          and Week.of(raid.orders.due_at) == week {
+        raid.outcome is not none
+      }
+    })
+
   (week < Week.of(now) or @is_closed(week)) and @raids.count_by(it => it.awaited_in, week) == 0
 }
 
@@ -101,6 +111,8 @@ pub fn State.open_week(edit self, week: Week) {
 // Every move that a player makes goes through here, since any of them counts as returning.
 pub inline fn State.make_move<E>(edit self, player: Str, now: Moment, move: fn(edit Garden) fails E)
     fails E {
+  claim if succeeds { @gardens.row(player)?.last_move == some(now) }
+
   var own = @garden_of(player)
   move(edit own)
   own.come_back(now)
@@ -304,6 +316,14 @@ pub State is saved_state.Stored {
 
     kept_has_week = tx.keeps_rule("a ranked raid opens its week", has_week)
     proved require kept_has_week
+
+    ranks_fairly = raids.all_changes(before.raids, (_, old_raid, new_raid) => {
+      (none, some(raid)) = (old_raid, new_raid) else return true
+      raid.orders.is_ranked == ranking.is_ranked(before, raid.orders.defender, raid.orders.due_at)
+    })
+
+    kept_ranks_fairly = tx.keeps_rule("a raid is ranked unless its defender rests", ranks_fairly)
+    proved require kept_ranks_fairly
 
     // A player with an overdue raid may change no garden or raid. They can still log in, which
     // edits neither.

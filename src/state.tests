@@ -156,6 +156,19 @@ test "a raid happens once, and not before its night" {
   }
 }
 
+test "a raid is ranked unless its defender rests" {
+  (has_moved, is_ranked) = (each(false, true), each(false, true))
+  var before = ann_and_bo()
+  if has_moved {
+    before.make_move("bo", Moment.epoch(), _ => {})
+  }
+
+  before.open_week(first_week)
+  raid = Raid { orders: Orders { ..anns_orders(), is_ranked } }
+  expect broken_by(before, "ann", state => state.raids.put("1", raid))
+    == if is_ranked == has_moved { "" } else { "a raid is ranked unless its defender rests" }
+}
+
 test "a report's score follows from its replay" {
   orders = anns_orders()
   fair = orders.carry_out(12, 5)
@@ -340,9 +353,12 @@ test "a final week's raids never change" {
   )
 
   var before = ann_and_bo()
+  before.make_move("bo", Moment.epoch(), _ => {})
   before.weeks.put(first_week, status)
   expect broken_by(before, "ann", state => state.raids.put("1", ranked_raid())) == broken
-  expect is_allowed(before, "ann", state => state.raids.put("1", Raid { orders: anns_orders() }))
+
+  friendly = Raid { orders: Orders { ..anns_orders(), raider: "bo", defender: "ann" } }
+  expect is_allowed(before, "bo", state => state.raids.put("1", friendly))
 }
 
 test "a week is closed once, when it's final" {
