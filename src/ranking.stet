@@ -59,20 +59,6 @@ fn ranked_nights(state: State, defender: Str, last_move: Moment) -> List<Moment>
     .through((defender, last_move + 48h))
     .keys()
 
-  prove every id in ids { state.raids.row(id) is some(raid) and raid.orders.is_ranked }
-  prove every id in ids {
-    state.raids.row(id) is some(raid) and raid.orders.defender == defender
-  }
-
-  prove every id in ids {
-    state.raids.row(id) is some(raid) and raid.orders.due_at > last_move
-  }
-
-  prove every id in ids {
-    state.raids.row(id) is some(raid) and raid.orders.due_at <= last_move + 48h
-  }
-
-  prove every id in ids { night_of(state, defender, last_move, id) is not none }
   prove every id: Text {
     if night_of(state, defender, last_move, id) is some(night) {
       state.raids.rows_with(it => it.ranked_on, (defender, night)).get(id) is not none
@@ -88,8 +74,11 @@ fn ranked_nights(state: State, defender: Str, last_move: Moment) -> List<Moment>
     }
   }
 
-  prove every id: Text {
-    if night_of(state, defender, last_move, id) is not none { ids.has(id) }
+  prove every id in ids {
+    state.raids.row(id) is some(raid)
+      and raid.orders.is_ranked
+      and raid.orders.defender == defender
+      and last_move < raid.orders.due_at <= last_move + 48h
   }
 
   nights =

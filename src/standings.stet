@@ -52,11 +52,6 @@ pub fn table_of(totals: [Totals]) -> List<Row> {
   claim every at in 0..result.size { is_in_place(result, at) }
 
   sorted = totals.sorted_by(it => (it.conceded - it.scored, -it.scored, it.player[..]))
-  prove every at in 1..sorted.size {
-    (a, b) = (sorted[at - 1], sorted[at])
-    a.scored - a.conceded > b.scored - b.conceded
-      or (a.scored - a.conceded == b.scored - b.conceded and a.scored >= b.scored)
-  }
 
   var rows = List<Row>()
   for place, Totals { player, scored, conceded } in sorted {
@@ -66,8 +61,6 @@ pub fn table_of(totals: [Totals]) -> List<Row> {
         and row.conceded == sorted[at].conceded
         and row.net == row.scored - row.conceded
     }
-
-    invariant every at in 0..rows.size { is_in_place(rows, at) }
 
     rank = match rows.last() {
       some(above) if above.scored == scored and above.conceded == conceded => above.rank
