@@ -14,6 +14,8 @@ data Garden is Json { lettuces: Int, seeds: Int }
 data Score { arrivals: Int, eaten: Int }
 data Summary { id: Text, score: Score? }
 data Raids is Json { raids: List<Summary> }
+data Row { rank: Int, name: Text, net: Int }
+data League is Json { table: List<Row> }
 
 const raider_count = 10
 const maze = `{"rows":["......#=...","..##.#.=#=.","#=.#.=.#..#","G#..#.#..#L","..#..#=.#..","...#.#.#...",".....#....."],"ducks":[]}`
@@ -76,6 +78,13 @@ fn main() {
   if raids.sum(raid => raid.score?.eaten else 0) != 5 { panic("5 lettuces weren't eaten") }
   if bo.get_json<Garden>("/garden").lettuces != 7 { panic("7 lettuces aren't left") }
   _ = bo.get("/raids/{raids[0].id}/film")
+
+  // Every raider scores 12, and Bo concedes three of those.
+  rows = bo.get_json<League>("/league/{time.date(nightfall).monday()}").table
+  if rows.count(row => row.rank == 1 and row.net == 12) != raider_count
+      or rows.last() != some(Row { rank: raider_count + 1, name: "bo", net: -36 }) {
+    panic("the league's table is wrong")
+  }
 
   // On Windows, :term is a kill.
   stopped = exec.stop(server, :term, 10s)
