@@ -3,7 +3,7 @@
 An HTTP service for a slow game among friends. Each player defends a lettuce bed with edging, copper
 and ducks, and sends timed waves of snails at the others'. Overnight each snail takes its cheapest
 path, and its slime makes that path easier for the next. In the morning both players have a replay,
-the lettuce count and seeds to spend.
+the lettuce count and seeds to spend. Each week's league has a rosette for its winner.
 
 ## Running it
 
@@ -50,8 +50,9 @@ curl 127.0.0.1:8080/raids -H "$bo"
 | `GET /raids` | The raids that you sent or received, newest first, with a `score` once they've happened |
 | `GET /raids/:id` | The bed that a raid meets and, after its night, the `replay` of each snail's steps |
 | `GET /raids/:id/film`, `POST /garden/rehearsal/film` | A replay drawn in text |
+| `GET /league`, `/league/2027-01-04` | The whole `table` of this week, or of the one that began on that Monday, and whether it's `final` |
 
-Lists take `limit`, and `from`, which is the last page's `next`. A refusal is
+The lists of gardens and raids take `limit`, and `from`, which is the last page's `next`. A refusal is
 `{"error": "no_path", "message": "…"}`. A write that repeats an `idempotency-key` happens once.
 
 Tending, planting, saving a layout and sending a raid are *moves*. A move waits until its player's
@@ -90,6 +91,21 @@ that waits has an easier path, but a tight bunch gets past a duck.
 sent was left. But you can lose only 5 between one move of yours and the next, however long you're
 away. Both players get 2 seeds, and each snail earns one more: for the raider if it arrived, and for
 the defender if it didn't.
+
+**The league** counts only `ranked` raids, which are those that are due at most 48 hours after the
+last move that their defender had made when they were sent. Any other is a friendly, which eats and
+pays as usual. A garden is `resting` if a raid sent to it now would be one. A ranked raid's `points`
+are the basket places of the snails that arrived, whether or not they found a lettuce.
+
+A week begins on Monday at 00:00 UTC, and has the raids that are due in it. Once one of yours is
+settled, you have a row. You've `scored` the points of those that you sent, and `conceded` the three
+highest of each night of those that you received. Rows go by `net`, which is the difference, and then
+by `scored`. Players who are equal in both share a `rank`.
+
+A week is `final` once it has ended and its ranked raids are settled. Each player of rank 1 then has
+one more of the `rosettes` that their garden shows. A name that isn't a Monday's date gets 400
+`bad_week`, and a week that hasn't begun gets 404. A look at a table reads just that week's raids,
+and takes about 20 ms for 21,000 of them.
 
 ## What's proved, and what isn't
 
@@ -130,10 +146,24 @@ Proved, for every input:
 - **Who sees a raid.** Its two players are both given the same report. Other people's raids make no
   difference to the report or film that you ask for, or to how it's refused, and your list has none
   of them. This trusts the three handlers to pass on the real caller, and says nothing of timing.
+- **Ranked raids.** Whatever the route, a raid is ranked only if it's due in the 48 hours after its
+  defender's last move, and wouldn't make a third night of ranked raids in them. It is ranked if it's
+  due in those hours, their nights are a day apart and its week isn't already saved as final. That
+  never changes afterward, and only a player's own move can set the time of their last one. Its
+  points are 1, 2 or 3 for each snail that arrived, and a friendly's are 0.
+- **Final weeks.** A week counts as final just when it has ended, or is saved as final, and none of
+  its ranked raids is unsettled. From then on no route or job can add a ranked raid to it or alter
+  one. Its winners are saved only once it's final, and never change. This takes the program's word
+  for which week a moment is in.
+- **Tables.** Given the raids that count, `scored` is the sum of a player's, and one night's add at
+  most 36 to `conceded`. Given the totals, rows are in order of `net` and `scored`, and are ranked
+  as in 1, 1, 3. Finding the raids, who has a row, and picking each night's three highest are only
+  tested.
 
 The proofs trust the library's store and sign-in, and are about calls that return. The rules about
 saved data are also checked at run time, on every change, apart from two: that a replay is of the
 night that was sent, and that an absence outlasts its raids, which follows from one that is checked.
+That a raid has at most 12 points is only checked at run time, as it's settled.
 
 Only tested:
 - The rest of the night: the snails' pace, stings, ducks and dawn, and that it never panics. Whole
@@ -141,7 +171,13 @@ Only tested:
 - That every raid does get settled, at the right time of day, even through crashes and a bad disk.
 - That your list has all of your raids, in order. That no other route gives away a raid or a rival's
   seeds is tested by comparing all that a third player is sent, with the secret and without it. That
-  leaves out the two rehearsal routes, which have a simpler test.
+  leaves out the two rehearsal routes, which have a simpler test, and what's public: `resting`,
+  rosettes and the league's totals.
+- That a table is just what its week's reports add up to, in any order of settling, and that each
+  winner has one rosette, even through crashes and a bad disk. Tables, rosettes and `resting` are
+  compared with plain models.
+- That a look doesn't call a week final while one of its raids is still being saved. That holds so
+  long as no save takes over 10 minutes.
 - That a raid goes to the rival that you named, with the snails that your waves describe, and that
   the handlers send reports and films on as they were made.
 - That fair requests are accepted, that a lettuce costs 4, that there's just one harvest between
