@@ -65,6 +65,7 @@
 - If `NIGHTFALL` is after 23:50, a raid may still be being saved as its week ends. So until 10 minutes
   after that nightfall, a look at gardens or the league waits up to 3 seconds for the week's end to
   be saved, and otherwise shows the week's last moment.
-- If the server's clock is set back, a final week stays final, and a raid that would fall in it is a
-  friendly. So is one that would be due before its defender's last move. But a week that the server
-  was stopped for, or that its clock skipped, and that had no ranked raid, is open again.
+- A week is saved as final within a moment, if the disk works. From then on it stays final even if the
+  server's clock is set back, and a raid that would fall in it is a friendly. So is one that would be
+  due before its defender's last move. An empty week that the server was stopped for, or that its
+  clock skipped, isn't saved, so a wrong clock can't close months of the league.

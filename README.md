@@ -100,7 +100,7 @@ are the basket places of the snails that arrived, whether or not they found a le
 A week begins on Monday at 00:00 UTC, and has the raids that are due in it. Once one of yours is
 settled, you have a row. You've `scored` the points of those that you sent, and `conceded` the three
 highest of each night of those that you received. Rows go by `net`, which is the difference, and then
-by `scored`. Players who are equal in both share a `rank`.
+by `scored`. Players who are equal in both share a `rank`, and come in the order of `GET /gardens`.
 
 A week is `final` once it has ended and its ranked raids are settled. Each player of rank 1 then has
 one more of the `rosettes` that their garden shows. A name that isn't a Monday's date gets 400
@@ -157,8 +157,8 @@ Proved, for every input:
   for which week a moment is in.
 - **Tables.** Given the raids that count, `scored` is the sum of a player's, and one night's add at
   most 36 to `conceded`. Given the totals, rows are in order of `net` and `scored`, and are ranked
-  as in 1, 1, 3. Finding the raids, who has a row, and picking each night's three highest are only
-  tested.
+  as in 1, 1, 3. Finding the raids, sorting them into nights, picking each night's three highest and
+  who has a row are only tested.
 
 The proofs trust the library's store and sign-in, and are about calls that return. The rules about
 saved data are also checked at run time, on every change, apart from two: that a replay is of the
