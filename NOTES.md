@@ -1,9 +1,11 @@
 # Notes
 
 ## Open questions
-- If `NIGHTFALL` is changed, 48 hours can hold more than two nights. Should a raid on a third be
-  ranked? By its `due_at` it would be, but that breaks rule 12. For now the rule wins: that raid is a
-  friendly, and its defender shows as `resting`.
+- Should a new name show in raids that were already sent, and in weeks that are already final? The
+  ticket says that it's "the name in raids and in the league", but there that would break rules 9 and
+  11, which it doesn't mention. For now the rules win: a raid keeps the names that it was sent with,
+  even before its night, and a final table keeps the names that it had as it became final. So a name
+  in one of those may since have passed to someone else.
 
 ## Rules that must always hold
 1. No saved bed shuts the snails out, and no bed with a way to the lettuce is refused for lacking one.
@@ -21,17 +23,23 @@
    `resting` are public, even where they let a small circle guess a raid or a move.
 9. A report shows the raid as it was sent and as it ended, whatever either of us does afterward.
 10. A week's table follows from that week's reports alone, each counted once, in whatever order the
-    raids were settled.
+    raids were settled. Only what its players are called, and so the order of a tie, comes from
+    elsewhere.
 11. Once a week is final, its table and its rosettes never change.
 12. However long I'm away, and however many raid me, I concede on at most two nights before I return,
     and at most 36 points on each.
+13. Under a new name I'm the same player, with all that I had, and whoever takes my old name gets none
+    of it.
+14. No two players have the same name at once, and the name that I log in by is always the one on my
+    garden.
 
 ## Other rules
 - A server is one circle of friends. Anyone who can reach it may join, see every bed and raid it,
   even a second account of their own. There are no invitations, and no way to leave or to block
   someone.
 - A move is tending, planting, saving a layout or sending a raid. Any that's accepted is a return.
-  Logging in or looking isn't, so a player can read what happened before they're at risk again.
+  Logging in, looking or changing your name isn't, so a player can read what happened before they're
+  at risk again.
 - The lettuce is part of the bed that a raid meets. But a lettuce is eaten only once, so a raid may
   find that another got there first.
 - Replays are kept for good, in memory, at about 10 KB a raid.
@@ -52,14 +60,16 @@
 - A move at or after a raid's `due_at`, by its raider or its defender, comes after that raid. It's
   judged, priced and answered on what the raid left, and the raid no longer counts toward its
   sender's three. A move before `due_at` comes first.
-- Nothing else waits for a raid. So until it's settled, a look at a garden, or a third player's raid
-  on it, shows the lettuces that it has yet to eat.
+- Nothing else waits for a raid, not even a change of name. So until it's settled, a look at a
+  garden, or a third player's raid on it, shows the lettuces that it has yet to eat.
 - Snails eat the oldest lettuces first. One night's raids are usually settled in the order that they
   were sent, but not always.
 - Seeds go by the snails that arrived, even if there was no lettuce left for them to eat.
 - A player's first harvest is after their first night. Missed harvests don't pile up.
 - A rival's name has to be written as `GET /gardens` shows it, in the same case.
 - A request that repeats an `idempotency-key` isn't a new move, so it doesn't end a rest.
+- If `NIGHTFALL` is changed, 48 hours can hold a third night of an absence. A raid on it is a friendly,
+  and its defender shows as `resting`.
 - A friendly that's still unsettled doesn't keep its week from being final.
 - A player wins a rosette at rank 1 even with a `net` of 0, or with no points at all.
 - If `NIGHTFALL` is after 23:50, a raid may still be being saved as its week ends. So until 10 minutes
