@@ -22,10 +22,43 @@ pub type Garden {
   pub readonly next_harvest: Moment,
   pub readonly ever_eaten: Tally = 0,
   pub readonly last_move: Moment? = none,
+
+  // The name that the player had before names could change, if they'd joined by then. The raids and
+  // the weeks that were saved in those days go by it.
+  pub readonly legacy_name: Text? = none,
 }
   claim @left_with - most_lost_while_away <= @lettuces <= @left_with
 
-pub Garden is store.Row
+pub Garden is store.Row {
+  version = 2
+  fn upgrade(take old: GardenV1) -> Garden {
+    Garden {
+      name: old.name,
+      layout: old.layout,
+      lettuces: old.lettuces,
+      seeds: old.seeds,
+      left_with: old.left_with,
+      next_harvest: old.next_harvest,
+      ever_eaten: old.ever_eaten,
+      last_move: old.last_move,
+      legacy_name: old.name,
+    }
+  }
+}
+
+// A garden as it was saved before names could change.
+type GardenV1 {
+  name: Text,
+  layout: Layout,
+  lettuces: Lettuces,
+  seeds: Seeds,
+  left_with: Lettuces,
+  next_harvest: Moment,
+  ever_eaten: Tally = 0,
+  last_move: Moment? = none,
+} where left_with - most_lost_while_away <= lettuces <= left_with
+
+pub GardenV1 is store.Row
 
 pub type Refusal = too_few_seeds(price: Int, seeds: Int) | no_room(room: Int)
 

@@ -9,6 +9,8 @@ const seeds_for_playing = 2
 
 pub type Points = Int where 0 <= it <= basket_room
 
+pub data Names { raider: Text, defender: Text }
+
 // Everything that's fixed when a raid is sent. `layout`, `lettuces` and `ever_eaten` are the
 // defender's, as they stood then.
 pub data Orders {
@@ -21,6 +23,7 @@ pub data Orders {
   basket: Basket,
   ever_eaten: Tally = 0,
   is_ranked: Bool = false,
+  names: Names? = none,  // none if it was sent before names could change
 }
 
 // The replay is saved, so that a later change to the game can't rewrite an old night.

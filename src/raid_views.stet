@@ -29,10 +29,16 @@ pub data Summary {
   score: Score?,
 }
 
-// Whether all that's shown comes from the saved raid. The gardens give only their names.
+// Whether all that's shown comes from the saved raid. The gardens give only their legacy names.
 spec fn is_summary_of(shown: Summary, state: State, raid: Raid) -> Bool {
-  state.gardens.row(raid.orders.raider)?.name == some(shown.raider)
-    and state.gardens.row(raid.orders.defender)?.name == some(shown.defender)
+  are_names_right = if raid.orders.names is some(names) {
+    shown.raider == names.raider and shown.defender == names.defender
+  } else {
+    state.gardens.row(raid.orders.raider)?.legacy_name == some(shown.raider)
+      and state.gardens.row(raid.orders.defender)?.legacy_name == some(shown.defender)
+  }
+
+  are_names_right
     and shown.sent_at == raid.orders.sent_at
     and shown.due_at == raid.orders.due_at
     and shown.ranked == raid.orders.is_ranked
@@ -54,8 +60,8 @@ fn summary(state: State, id: Str, raid: Raid) -> Summary {
 
   Summary {
     id,
-    raider: state.garden_of(raid.orders.raider).name,
-    defender: state.garden_of(raid.orders.defender).name,
+    raider: raid.orders.names?.raider else state.legacy_name_of(raid.orders.raider),
+    defender: raid.orders.names?.defender else state.legacy_name_of(raid.orders.defender),
     sent_at: raid.orders.sent_at,
     due_at: raid.orders.due_at,
     ranked: raid.orders.is_ranked,

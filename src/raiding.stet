@@ -1,7 +1,7 @@
 // Sending raids, and settling them when their night comes.
 import error
 import ./night
-import ./raid { Orders, Outcome, Raid }
+import ./raid { Names, Orders, Outcome, Raid }
 import ./ranking
 import ./snails { Basket }
 import ./state { State }
@@ -51,6 +51,7 @@ pub fn send(
     basket,
     ever_eaten: bed.ever_eaten,
     is_ranked: ranking.is_ranked(state, defender, due_at),
+    names: Names { raider: state.garden_of(raider).name, defender: bed.name },
   }
 
   raid = Raid { orders }

@@ -73,6 +73,10 @@ pub fn State.garden_of(self, player: Str) -> Garden {
   @gardens.get(player) else panic("a player gets a garden on joining, and never loses it")
 }
 
+pub fn State.legacy_name_of(self, player: Str) -> Text {
+  @garden_of(player).legacy_name else panic("a raid that has no names is between legacy players")
+}
+
 // Returns whether a raid that the player sent or received has had its night, and isn't yet settled.
 pub fn State.has_overdue_raid(self, player: Str, now: Moment) -> Bool {
   claim result == any id: Text {
@@ -149,13 +153,21 @@ pub State is saved_state.Stored {
     kept_only_own = tx.keeps_rule("only its owner can change a layout or spend seeds", only_own)
     proved require kept_only_own
 
-    // A report looks its players' names up each time that it's shown.
+    // A table looks its players' names up each time that it's shown.
     same_name = gardens.all_changes(before.gardens, (_, old_garden, new_garden) => {
       old_garden is none or new_garden?.name == old_garden?.name
     })
 
     kept_same_name = tx.keeps_rule("a player's name never changes", same_name)
     proved require kept_same_name
+
+    // Otherwise an old report could change.
+    same_legacy = gardens.all_changes(before.gardens, (_, old_garden, new_garden) => {
+      new_garden?.legacy_name == old_garden?.legacy_name
+    })
+
+    kept_same_legacy = tx.keeps_rule("a legacy name never changes hands", same_legacy)
+    proved require kept_same_legacy
 
     // A Garden's own claim keeps its lettuces within 5 of `left_with`.
     stays_away = gardens.all_changes(before.gardens, (owner, old_garden, new_garden) => {
@@ -188,6 +200,16 @@ pub State is saved_state.Stored {
 
     kept_as_it_stood = tx.keeps_rule("a raid keeps the bed as it stood when sent", as_it_stood)
     proved require kept_as_it_stood
+
+    is_named = raids.all_changes(before.raids, (_, old_raid, new_raid) => {
+      (none, some(raid)) = (old_raid, new_raid) else return true
+      names = raid.orders.names else return false
+      before.gardens.get(raid.orders.raider)?.name == some(names.raider)
+        and before.gardens.get(raid.orders.defender)?.name == some(names.defender)
+    })
+
+    kept_is_named = tx.keeps_rule("a raid is sent under its players' names", is_named)
+    proved require kept_is_named
 
     happens_once = raids.all_changes(before.raids, (_, old_raid, new_raid) => {
       raid = new_raid else return false

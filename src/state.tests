@@ -1,7 +1,7 @@
 // These tests break each rule in `State.rules` on purpose. The routes never do, so nothing else
 // would notice if a rule were weakened or removed.
 import ./layout { Patrol }
-import ./raid { Orders, Outcome }
+import ./raid { Names, Orders, Outcome }
 import ./raiding
 import ./snails { Basket, Wave }
 
@@ -43,6 +43,7 @@ fn anns_orders() -> Orders {
     layout: Layout.bare(),
     lettuces: 12,
     basket: Basket([Wave { kind: :garden, count: 1, start: 0 }]),
+    names: Names { raider: "ann", defender: "bo" },
   }
 }
 
@@ -64,6 +65,19 @@ test "a raid keeps the bed as it stood when sent" {
   ] {
     expect not is_allowed(before, "ann", state => state.raids.put("1", Raid { orders: forged }))
     expect not is_allowed(sent, "ann", state => state.raids.put("1", Raid { orders: forged }))
+  }
+}
+
+test "a raid is sent under its players' names" {
+  forged: List<Names?> = [
+    none,
+    Names { raider: "cy", defender: "bo" },
+    Names { raider: "ann", defender: "cy" },
+  ]
+  for names in forged {
+    raid = Raid { orders: Orders { ..anns_orders(), names } }
+    expect broken_by(ann_and_bo(), "ann", state => state.raids.put("1", raid))
+      == "a raid is sent under its players' names"
   }
 }
 
@@ -104,6 +118,16 @@ test "a player's name never changes" {
   renamed = Garden("bob", Moment.epoch())
   expect broken_by(ann_and_bo(), "bo", state => state.gardens.put("bo", renamed))
     == "a player's name never changes"
+}
+
+test "a legacy name never changes hands" {
+  rule = "a legacy name never changes hands"
+  (legacy, newcomer) = (garden.legacy_garden("bo"), Garden("bo", Moment.epoch()))
+  expect broken_by(State {}, "bo", state => state.gardens.put("bo", legacy)) == rule
+
+  var before = State {}
+  before.gardens.put("bo", legacy)
+  expect broken_by(before, "bo", state => state.gardens.put("bo", newcomer)) == rule
 }
 
 test "only a player's own move ends their absence" {
@@ -333,6 +357,7 @@ test "a move comes after its player's overdue raids" {
     ..anns_orders(),
     raider: player,
     defender: "cy",
+    names: Names { raider: player, defender: "cy" },
     sent_at: now,
     due_at: now + 1h,
   }
@@ -357,7 +382,8 @@ test "a final week's raids never change" {
   before.weeks.put(first_week, status)
   expect broken_by(before, "ann", state => state.raids.put("1", ranked_raid())) == broken
 
-  friendly = Raid { orders: Orders { ..anns_orders(), raider: "bo", defender: "ann" } }
+  names = Names { raider: "bo", defender: "ann" }
+  friendly = Raid { orders: Orders { ..anns_orders(), raider: "bo", defender: "ann", names } }
   expect is_allowed(before, "bo", state => state.raids.put("1", friendly))
 }
 
