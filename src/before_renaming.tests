@@ -32,5 +32,9 @@ test "old data is shown as it was, and its game goes on" {
     report = ann.get("/raids/{ann.get("/raids").text_at("raids.0.id")}")
     expect report.text_at("replay.snails.0.fate") == "swallowed"
     expect stock(log_in("bo")) == (10, 64) and stock(ann) == (12, 48)
+
+    // They tie in the second week.
+    wait(6 * day)
+    expect [ann, log_in("bo")].map(player => player.get("/garden").int_at("rosettes")) == [2, 1]
   })
 }

@@ -50,7 +50,7 @@ fn own_view(state: State, player: Str, now: Moment, tonight: Moment) -> OwnGarde
     next_harvest: own.next_harvest,
     layout: plan_of(own.layout),
     resting: ranking.is_resting(state, player, tonight),
-    rosettes: league.rosettes(state, own.name, league.unsaved_winners(state, now)),
+    rosettes: league.rosettes(state, player, league.unsaved_winners(state, now)),
   }
 }
 

@@ -1,6 +1,6 @@
-// The weekly league. A table is never saved, but worked out from its week's reports at each look.
+// The weekly league. Until a week is closed, its table is worked out from its reports at each look.
 import ./standings { Counted, Row, Totals }
-import ./state { State }
+import ./state { State, WeekStatus }
 import ./week { Week }
 
 fn raids_that_count(state: State, week: Week) -> List<Counted> {
@@ -15,24 +15,47 @@ fn raids_that_count(state: State, week: Week) -> List<Counted> {
   })
 }
 
-pub fn table_for(state: State, week: Week) -> List<Row> {
+fn work_out_table(state: State, week: Week, name_of: fn(Str) -> Text) -> List<Row> {
   totals = standings.totals_of(raids_that_count(state, week))
-  standings.table_of(totals.map(it => Totals { ..it, player: state.garden_of(it.player).name }))
+  standings.table_of(totals.map(it => Totals { ..it, player: name_of(it.player) }))
 }
 
-fn winners_of(state: State, week: Week) -> List<Text> {
-  table_for(state, week).filter(row => row.rank == 1).map(row => row.name)
+fn present_table(state: State, week: Week) -> List<Row> {
+  work_out_table(state, week, player => state.garden_of(player).name)
+}
+
+pub fn table_for(state: State, week: Week) -> List<Row> {
+  match state.weeks.get(week) {
+    none | some(:open(_)) => present_table(state, week)
+    some(:closed_with(rows, _)) => rows
+    some(:legacy_closed(_)) => work_out_table(state, week, player => state.legacy_name_of(player))
+  }
+}
+
+// Returns the ids of a present table's winners.
+fn winners_in(state: State, rows: [Row]) -> List<Text> {
+  rows
+    .filter(row => row.rank == 1)
+    .map(row => state.player_named(row.name) else panic("the table has their present name"))
+}
+
+fn closing_of(state: State, week: Week) -> WeekStatus {
+  rows = present_table(state, week)
+  winners = winners_in(state, rows)
+  :closed_with(rows, winners)
 }
 
 // Closes the week if it's final, and otherwise leaves its last raids a second to be settled.
 pub fn close(edit state: State, week: Week, now: Moment) {
   claim if (old state).is_final(week, now) and not (old state).is_closed(week) {
-    state.weeks.row(week) is some(:closed(winners)) and winners == winners_of(old state, week)
+    state.weeks.row(week) is some(:closed_with(rows, winners))
+      and rows == table_for(old state, week)
+      and winners == winners_in(old state, rows)
   }
 
   if state.is_closed(week) { return }
   if state.is_final(week, now) {
-    state.weeks.put(week, :closed(winners_of(state, week)))
+    state.weeks.put(week, closing_of(state, week))
   } else {
     state.weeks.put(week, :open(now + 1s))
   }
@@ -42,9 +65,14 @@ pub fn close(edit state: State, week: Week, now: Moment) {
 // none.
 pub fn unsaved_winners(state: State, now: Moment) -> List<Text> {
   open_weeks = state.weeks.all_by(it => it.closes.index).keys()
-  open_weeks.filter(week => state.is_final(week, now)).flat_map(week => winners_of(state, week))
+  open_weeks
+    .filter(week => state.is_final(week, now))
+    .flat_map(week => winners_in(state, present_table(state, week)))
 }
 
-pub fn rosettes(state: State, name: Str, unsaved_winners: [Text]) -> Int {
-  state.weeks.count_by(it => it.winner, name) + unsaved_winners.count(winner => winner == name)
+pub fn rosettes(state: State, player: Str, unsaved_winners: [Text]) -> Int {
+  legacy_name = state.garden_of(player).legacy_name
+  (legacy_name.map(name => state.weeks.count_by(it => it.legacy_winner, name)) else 0)
+    + state.weeks.count_by(it => it.winner, player)
+    + unsaved_winners.count(winner => winner == player)
 }

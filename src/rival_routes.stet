@@ -32,7 +32,7 @@ fn list(_: SignedIn<Text>, request: Request, paging: Paging) -> Gardens {
         name: garden.name,
         lettuces: garden.lettuces,
         resting: ranking.is_resting(state, player, tonight),
-        rosettes: league.rosettes(state, garden.name, unsaved_winners),
+        rosettes: league.rosettes(state, player, unsaved_winners),
       }
     })
 
@@ -53,7 +53,7 @@ fn show(_: SignedIn<Text>, request: Request, name: Str) -> Scouted {
       lettuces: rival.lettuces,
       layout: plan_of(rival.layout),
       resting: ranking.is_resting(state, player, tonight),
-      rosettes: league.rosettes(state, rival.name, league.unsaved_winners(state, now)),
+      rosettes: league.rosettes(state, player, league.unsaved_winners(state, now)),
     }
   })
 }

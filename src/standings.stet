@@ -1,4 +1,5 @@
 // Works out a league table from the raids that count in it.
+import json { Json }
 import ./raid { Points }
 
 // So that ganging up has a limit.
@@ -9,6 +10,7 @@ pub data Counted { raider: Text, defender: Text, night: Moment, points: Points }
 
 pub data Totals { player: Text, scored: Int, conceded: Int }
 pub data Row { rank: Int, name: Text, scored: Int, conceded: Int, net: Int }
+pub Row is Json
 
 // Returns the totals of each player who sent or received one of these raids.
 pub fn totals_of(raids: [Counted]) -> List<Totals> {

@@ -6,6 +6,7 @@ import ./layout { Layout, price_of_change }
 import ./night
 import ./raid { Raid }
 import ./ranking
+import ./standings { Row }
 import ./week { Week }
 
 pub data GardenIndexes { name: store.Index<Text> }
@@ -43,17 +44,27 @@ pub RaidIndexes is store.Indexes<Text, Raid> {
   }
 }
 
-// A week is closed a moment after it becomes final. That saves its winners' names, so that nothing
-// has to look back at it, and keeps it final if the clock is set back.
-pub type WeekStatus = open(close_at: Moment) | closed(winners: List<Text>)
+// A week is closed a moment after it becomes final. That saves its table and its winners' ids, so
+// that nothing has to look back at it, and keeps it final if the clock is set back.
+pub type WeekStatus =
+  | open(close_at: Moment)
+  | closed_with(rows: List<Row>, winners: List<Text>)
+  | legacy_closed(winners: List<Text>)  // before names could change, so these are legacy names
 
-pub data WeekIndexes { closes: store.Due, winner: store.Index<Text> }
+pub WeekStatus is store.Row { legacy_closed as "closed" }
+
+pub data WeekIndexes {
+  closes: store.Due,
+  winner: store.Index<Text>,
+  legacy_winner: store.Index<Text>,
+}
 
 pub WeekIndexes is store.Indexes<Week, WeekStatus> {
   fn add_keys(edit self, _week: Week, status: WeekStatus) {
     match status {
       :open(close_at) => @closes.add(close_at)
-      :closed(winners) => for name in winners { @winner.add(name) }
+      :closed_with(_, winners) => for player in winners { @winner.add(player) }
+      :legacy_closed(winners) => for name in winners { @legacy_winner.add(name) }
     }
   }
 }
@@ -74,7 +85,7 @@ pub fn State.garden_of(self, player: Str) -> Garden {
 }
 
 pub fn State.legacy_name_of(self, player: Str) -> Text {
-  @garden_of(player).legacy_name else panic("a raid that has no names is between legacy players")
+  @garden_of(player).legacy_name else panic("only a legacy player is in an old raid or week")
 }
 
 // Returns whether a raid that the player sent or received has had its night, and isn't yet settled.
@@ -104,7 +115,7 @@ pub fn State.is_final(self, week: Week, now: Moment) -> Bool {
 }
 
 pub fn State.is_closed(self, week: Week) -> Bool {
-  @weeks.read(week, it => it is :closed(_)) else false
+  @weeks.read(week, it => it is not :open(_)) else false
 }
 
 // Sees to it that the week will be closed.
@@ -321,8 +332,9 @@ pub State is saved_state.Stored {
     closes_once = weeks.all_changes(before.weeks, (week, old_status, new_status) => {
       match (old_status, new_status) {
         (_, none) => false
-        (some(:closed(_)), _) => new_status == old_status
-        (_, some(:closed(_))) => before.is_final(week, tx.now)
+        (some(:closed_with(_, _) | :legacy_closed(_)), _) => new_status == old_status
+        (_, some(:closed_with(_, _))) => before.is_final(week, tx.now)
+        (_, some(:legacy_closed(_))) => false
         (_, some(:open(_))) => true
       }
     })

@@ -374,7 +374,7 @@ fn ranked_raid() -> Raid { Raid { orders: Orders { ..anns_orders(), is_ranked: t
 test "a final week's raids never change" {
   (status, broken) = each(
     (WeekStatus.open(first_week.ends()), ""),
-    (WeekStatus.closed([]), "a final week's raids never change"),
+    (WeekStatus.closed_with([], []), "a final week's raids never change"),
   )
 
   var before = ann_and_bo()
@@ -392,11 +392,18 @@ test "a week is closed once, when it's final" {
   (at, is_ranked) = (each(next_monday - 1ms, next_monday), each(false, true))
   var before = raid_sent()
   if is_ranked { before.raids.put("1", ranked_raid()) }
-  expect broken_by(before, "", state => state.weeks.put(first_week, :closed([])), at)
+  expect broken_by(before, "", state => state.weeks.put(first_week, :closed_with([], [])), at)
     == if at == next_monday and not is_ranked { "" } else { rule }
 
-  before.weeks.put(first_week, :closed(["ann"]))
-  for status in [WeekStatus.closed(["bo"]), WeekStatus.open(first_week.ends())] {
+  expect broken_by(before, "", state => state.weeks.put(first_week, :legacy_closed([])), at) == rule
+
+  before.weeks.put(first_week, each(WeekStatus.closed_with([], ["ann"]), :legacy_closed(["ann"])))
+  row = Row { rank: 1, name: "ann", scored: 0, conceded: 0, net: 0 }
+  for status in [
+    WeekStatus.closed_with([], ["bo"]),
+    :closed_with([row], ["ann"]),
+    :open(first_week.ends()),
+  ] {
     expect broken_by(before, "", state => state.weeks.put(first_week, status), at) == rule
   }
 
