@@ -1,10 +1,12 @@
-// Joining the game, and logging in and out.
+// Joining the game, logging in and out, and changing your name.
 import server/http { Anyone, NoLimit, Request, Response, SignedIn }
 import server/members
 import server/saved_state { Draft }
 import server/verbs { Verbs }
 import ./garden { Garden }
+import ./garden_routes
 import ./nightfall
+import ./renaming
 import ./state { database }
 
 pub fn add_routes(edit router: http.Router<Text>) {
@@ -14,6 +16,7 @@ pub fn add_routes(edit router: http.Router<Text>) {
   router.with(members.slow, group => {
     group.write("POST /join", join)
     group.write("POST /login", log_in)
+    group.write("POST /name", change_name)
   })
 }
 
@@ -32,4 +35,18 @@ fn log_in(_: Anyone<NoLimit>, request: Request) -> Response {
 
 fn log_out(caller: SignedIn<Text>, request: Request) -> Response {
   members.log_out(request, caller, database)
+}
+
+// This doesn't use `members.change_name`, which counts toward an address's hourly limit on joining.
+// It isn't a move, so it doesn't wait for overdue raids.
+fn change_name(caller: SignedIn<Text>, request: Request) -> Response {
+  login = members.login_in(request, "name")
+  members.confirm_password(request, caller, login.password, database)
+  database.write(request, caller, (state, tx) => {
+    player = copy tx.user_id
+    members.set_name(edit tx, player, login.name, members.allowed_by_app(), database)
+    member = tx.members.get(player) else panic("they've just been renamed")
+    renaming.rename_garden(edit state, player, member.name, tx.now)
+    garden_routes.after_change(state, tx)
+  })
 }

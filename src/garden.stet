@@ -73,6 +73,8 @@ pub fn Garden.new(name: Str, first_harvest: Moment) -> Garden {
   }
 }
 
+pub fn Garden.with_name(self, name: Str) -> Garden { Garden { ..self, name } }
+
 // Returns how many more lettuces can be eaten before the player returns.
 pub fn Garden.at_risk(self) -> Lettuces {
   // This spells out the limit, so that a slip in the constant can't move it.

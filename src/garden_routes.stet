@@ -60,7 +60,7 @@ fn show_own(caller: SignedIn<Text>, request: Request) -> OwnGarden {
   database.read(request, state => own_view(state, caller.id, now, tonight))
 }
 
-fn after_move(state: State, tx: Tx) -> Response {
+pub fn after_change(state: State, tx: Tx) -> Response {
   http.json_of(200, own_view(state, tx.user_id, tx.now, nightfall.next_after(tx.now)))
 }
 
@@ -68,7 +68,7 @@ fn lay_out(caller: SignedIn<Text>, request: Request, plan: Plan) -> Response {
   wanted = plan.to_layout()
   moves.write(request, caller, (state, tx) => {
     state.make_move(tx.user_id, tx.now, it => it.lay_out(wanted)) catch why { fail explain(why) }
-    after_move(state, tx)
+    after_change(state, tx)
   })
 }
 
@@ -81,14 +81,14 @@ fn plant(caller: SignedIn<Text>, request: Request, wanted: Planting) -> Response
       fail explain(why)
     }
 
-    after_move(state, tx)
+    after_change(state, tx)
   })
 }
 
 fn tend(caller: SignedIn<Text>, request: Request) -> Response {
   moves.write(request, caller, (state, tx) => {
     state.make_move(tx.user_id, tx.now, it => it.tend(tx.now, nightfall.next_after(tx.now)))
-    after_move(state, tx)
+    after_change(state, tx)
   })
 }
 

@@ -61,13 +61,8 @@ pub fn close(edit state: State, week: Week, now: Moment) {
   }
 }
 
-// Returns the winners of the weeks that are final, but have yet to be closed. There are usually
-// none.
 pub fn unsaved_winners(state: State, now: Moment) -> List<Text> {
-  open_weeks = state.weeks.all_by(it => it.closes.index).keys()
-  open_weeks
-    .filter(week => state.is_final(week, now))
-    .flat_map(week => winners_in(state, present_table(state, week)))
+  state.weeks_to_close(now).flat_map(week => winners_in(state, present_table(state, week)))
 }
 
 pub fn rosettes(state: State, player: Str, unsaved_winners: [Text]) -> Int {

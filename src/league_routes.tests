@@ -1,25 +1,12 @@
-import json
 import sim
 import tasks
 import server/scenarios { TestClient, anonymous, day, hour, kill, set_disk_fault, start, wait }
 import ./playing {
-  bunch, from_monday_noon, garden_field, log_in, raid_on, send_once_up, send_raid, set_clock,
-  sign_up, stock, tend, wave_of,
+  bunch, from_monday_noon, log_in, raid_on, readme_layout, rosettes_of, rows_in, send_once_up,
+  send_raid, set_clock, sign_up, stock, tend, wave_of,
 }
 
 with scenarios
-
-// Returns each row's rank, name, scored, conceded and net.
-fn rows_in(player: TestClient, path: Str = "/league") -> List<(Int, Text, Int, Int, Int)> {
-  json.decode<League>(player.get(path).body).table
-    .map(row => (row.rank, row.name, row.scored, row.conceded, row.net))
-}
-
-fn rosettes_of(players: [TestClient]) -> List<Int> {
-  players.map(it => garden_field(it, players[0], "rosettes").to_int() else panic("not a number"))
-}
-
-const readme_layout = `{"rows":["...#.......","...........","...#..#####","G..=..=...L","...#..#####","...#.......","...#......."],"ducks":[{"from":{"x":7,"y":3},"to":{"x":9,"y":3}}]}`
 
 test "every player is shown the same table, in which a stopped snail counts" {
   from_monday_noon(() => {

@@ -25,6 +25,9 @@ claim never uses garden.Garden.come_back except [state.State.make_move]
 claim never uses garden.Garden.plant except [garden_routes.plant]
 claim never uses garden.Garden.new except [accounts.join]
 
+// An account is edited on the app's own say only once its owner has given their password.
+claim never uses members.allowed_by_app except [accounts.change_name]
+
 claim never uses state.State.make_move except [
   garden_routes.tend,
   garden_routes.plant,

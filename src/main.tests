@@ -4,7 +4,7 @@ import server/access_test { Customer }
 import server/request_search
 import server/scenarios { TestClient, anonymous, day, kill, move_clock, start, wait }
 import server/two_worlds
-import ./playing { fortress, log_in, plan_json, raid_on, sign_up }
+import ./playing { fortress, log_in, plan_json, raid_on, rename, sign_up }
 
 fn with_server(scenario: fn()) { scenarios.run(main, scenario) }
 
@@ -168,6 +168,7 @@ fn make_moves(player: TestClient) {
   expect player.post("/garden/plant", `{"count":1}`).status() == 200
   expect player.put("/garden/layout", fortress()).status() == 200
   for rival in ["ann", "bo"] { expect player.post("/raids", raid_on(rival)).status() == 201 }
+  expect rename(player, "di").status() == 200
 }
 
 // Each of these plays a scene with and without a secret, and has Cy try every route in both.
@@ -235,6 +236,7 @@ fn set_up_customer(name: Str) -> Customer {
   }
 
   expect owner.post("/raids", raid_on("{name}x")).status() == 201
+  for new_name in ["{name}z", name] { expect rename(owner, new_name).status() == 200 }
   Customer { people: [owner], leavers: [(spare, spare.new_request("POST", "/logout", ""))] }
 }
 

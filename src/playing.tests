@@ -5,6 +5,7 @@ import time
 import server/scenarios { Call, Reply, TestClient, anonymous, as_user, move_clock, start }
 import ./main
 import ./plan { Duck, Plan, Spot }
+import ./standings { Row }
 
 pub fn moment(text: Str) -> Moment { time.parse(text) else panic("that isn't a time") }
 
@@ -72,13 +73,14 @@ pub fn tend(player: TestClient) -> Reply { player.post("/garden/tend", "") }
 // Returns a field's JSON, which has to be the same in the player's own garden, in the list and when
 // it's scouted.
 pub fn garden_field(player: TestClient, scout: TestClient, field: Str) -> Text {
-  shown = player.get("/garden").json_at(field)
-  expect scout.get("/gardens/{player.name}").json_at(field) == shown
+  own = player.get("/garden")
+  (name, shown) = (own.text_at("name"), own.json_at(field))
+  expect scout.get("/gardens/{name}").json_at(field) == shown
 
   list = scout.get("/gardens")
   listed = List
     .filled_by(list.int_at("gardens.size"), at => "gardens.{at}")
-    .filter(entry => list.text_at("{entry}.name") == player.name)
+    .filter(entry => list.text_at("{entry}.name") == name)
   expect listed.map(entry => list.json_at("{entry}.{field}")) == [shown]
   shown
 }
@@ -89,4 +91,33 @@ pub fn send_once_up(call: Call) -> Reply {
     if reply.end is :status(_) { return reply }
     _ = tasks.sleep(1ms)
   }
+}
+
+data Table is json.Json { table: List<Row> }
+
+// Returns each row's rank, name, scored, conceded and net.
+pub fn rows_in(player: TestClient, path: Str = "/league") -> List<(Int, Text, Int, Int, Int)> {
+  json.decode<Table>(player.get(path).body).table
+    .map(row => (row.rank, row.name, row.scored, row.conceded, row.net))
+}
+
+pub fn rosettes_of(players: [TestClient]) -> List<Int> {
+  players.map(it => garden_field(it, players[0], "rosettes").to_int() else panic("not a number"))
+}
+
+pub const readme_layout = `{"rows":["...#.......","...........","...#..#####","G..=..=...L","...#..#####","...#.......","...#......."],"ducks":[{"from":{"x":7,"y":3},"to":{"x":9,"y":3}}]}`
+
+// A player keeps the password that `sign_up` gave them under their first name.
+pub fn rename(player: TestClient, name: Str) -> Reply {
+  player.post(
+    "/name",
+    json.object().put("name", name).put("password", "{player.name} password").finish(),
+  )
+}
+
+pub fn log_in_as(player: TestClient, name: Str) -> Reply {
+  anonymous().post(
+    "/login",
+    json.object().put("name", name).put("password", "{player.name} password").finish(),
+  )
 }

@@ -118,6 +118,11 @@ pub fn State.is_closed(self, week: Week) -> Bool {
   @weeks.read(week, it => it is not :open(_)) else false
 }
 
+// Returns the weeks that are final, but have yet to be closed. There are usually none.
+pub fn State.weeks_to_close(self, now: Moment) -> List<Week> {
+  @weeks.all_by(it => it.closes.index).keys().filter(week => @is_final(week, now))
+}
+
 // Sees to it that the week will be closed.
 pub fn State.open_week(edit self, week: Week) {
   if not @weeks.has(week) { @weeks.insert(week, :open(week.ends())) }
@@ -164,13 +169,28 @@ pub State is saved_state.Stored {
     kept_only_own = tx.keeps_rule("only its owner can change a layout or spend seeds", only_own)
     proved require kept_only_own
 
-    // A table looks its players' names up each time that it's shown.
-    same_name = gardens.all_changes(before.gardens, (_, old_garden, new_garden) => {
-      old_garden is none or new_garden?.name == old_garden?.name
+    only_name = gardens.all_changes(before.gardens, (_, old_garden, new_garden) => {
+      (some(was), some(now)) = (old_garden, new_garden) else return true
+      now.name == was.name or now == was.with_name(now.name)
     })
 
-    kept_same_name = tx.keeps_rule("a player's name never changes", same_name)
-    proved require kept_same_name
+    kept_only_name = tx.keeps_rule("a change of name leaves the garden as it was", only_name)
+    proved require kept_only_name
+
+    // Until its week is closed, a table looks its players' names up each time that it's shown.
+    closes_first = gardens.all_changes(before.gardens, (_, old_garden, new_garden) => {
+      (some(was), some(now)) = (old_garden, new_garden) else return true
+      now.name == was.name or before.weeks_to_close(tx.now).all(week => after.is_closed(week))
+    })
+
+    kept_closes_first = tx.keeps_rule("a final table keeps its names", closes_first)
+    proved require kept_closes_first
+
+    // Only a player's own change can alter either name. A proof can't see into the members.
+    if tx.members.get(tx.user_id) is some(member) {
+      is_one_name = gardens.read(tx.user_id, it => it.name == member.name) else false
+      tx.guard_rule("a player logs in by the name on their garden", is_one_name)
+    }
 
     // Otherwise an old report could change.
     same_legacy = gardens.all_changes(before.gardens, (_, old_garden, new_garden) => {
@@ -320,7 +340,7 @@ pub State is saved_state.Stored {
     kept_seeds_add_up = tx.keeps_rule("each player's seeds are accounted for", seeds_add_up)
     proved require kept_seeds_add_up
 
-    // A table is made from its week's ranked raids, and from names, which never change.
+    // A table is made from its week's ranked raids, and from names, which have a rule above.
     stays_final = raids.all_changes(before.raids, (_, _, new_raid) => {
       orders = new_raid?.orders else return false
       not orders.is_ranked or not before.is_final(Week.of(orders.due_at), tx.now)
@@ -359,12 +379,16 @@ pub State is saved_state.Stored {
     kept_ranks_fairly = tx.keeps_rule("a raid is ranked unless its defender rests", ranks_fairly)
     proved require kept_ranks_fairly
 
-    // A player with an overdue raid may change no garden or raid. They can still log in, which
-    // edits neither.
+    // A player with an overdue raid may change no raid, and nothing in a garden but its name.
+    at_most_renames = gardens.all_changes(before.gardens, (_, old_garden, new_garden) => {
+      was = old_garden else return true
+      now = new_garden else return false
+      now == was.with_name(now.name)
+    })
+
     night_first = tx.user_id == ""
       or not before.has_overdue_raid(tx.user_id, tx.now)
-      or (gardens.all_old_rows(before.gardens, _ => false)
-        and raids.all_changes(before.raids, (_, _, _) => false))
+      or (at_most_renames and raids.all_changes(before.raids, (_, _, _) => false))
 
     kept_night_first = tx.keeps_rule("a move comes after its player's overdue raids", night_first)
     proved require kept_night_first

@@ -1,8 +1,10 @@
 // These tests break each rule in `State.rules` on purpose. The routes never do, so nothing else
 // would notice if a rule were weakened or removed.
+import server/members
 import ./layout { Patrol }
 import ./raid { Names, Orders, Outcome }
 import ./raiding
+import ./renaming
 import ./snails { Basket, Wave }
 
 // Returns the name of the first rule that `player` would break with this edit, or "" if there's
@@ -114,10 +116,39 @@ test "only its owner can change a layout or spend seeds" {
   }
 }
 
-test "a player's name never changes" {
-  renamed = Garden("bob", Moment.epoch())
-  expect broken_by(ann_and_bo(), "bo", state => state.gardens.put("bo", renamed))
-    == "a player's name never changes"
+fn rename_bo(edit state: State) { edit_bo(edit state, bo => bo = bo.with_name("bob")) }
+
+test "only its owner changes a garden's name" {
+  player = each("bo", "ann", "")
+  expect is_allowed(ann_and_bo(), player, rename_bo) == (player == "bo")
+}
+
+test "a change of name leaves the garden as it was" {
+  expect "a change of name leaves the garden as it was" == broken_by(ann_and_bo(), "bo", state => {
+    rename_bo(edit state)
+    state.make_move("bo", Moment.epoch(), _ => {})
+  })
+}
+
+test "a final table keeps its names" {
+  var before = ann_and_bo()
+  before.open_week(first_week)
+  expect is_allowed(before, "bo", rename_bo, at: next_monday - 1ms)
+  expect broken_by(before, "bo", rename_bo, at: next_monday) == "a final table keeps its names"
+  expect is_allowed(before, "bo", at: next_monday, state => {
+    renaming.rename_garden(edit state, "bo", "bob", Moment.epoch() + next_monday)
+  })
+}
+
+test "a player logs in by the name on their garden" {
+  var tx = saved_state.fake_tx("", Moment.epoch()), after = State {}
+  id = members.add_account(edit tx, "bo", members.no_password(), database).id
+  saved_state.act_as(edit tx, id)
+  name = each("bo", "Bo", "bob")
+  after.gardens.put(id, Garden(name, Moment.epoch()))
+  saved_state.run_rules(State {}, after, edit tx)
+  expect tx.broken_rule.map(rule => "{rule.text()}")
+    == if name == "bo" { none } else { some("a player logs in by the name on their garden") }
 }
 
 test "a legacy name never changes hands" {
@@ -364,6 +395,7 @@ test "a move comes after its player's overdue raids" {
 
   expect expected == broken_by(before, player, state => state.raids.put("2", Raid { orders }), at)
   expect is_allowed(before, player, _ => {}, at)  // as when they log in
+  expect is_allowed(before, "bo", rename_bo, at)
 }
 
 const first_week = Week.of(Moment.epoch())

@@ -1,0 +1,120 @@
+// Changing a name. renaming.tests has what that does to raids and the league.
+import tasks
+import server/scenarios { Reply, TestClient, anonymous, as_user, day, start, wait }
+import ./playing {
+  from_monday_noon, garden_field, log_in_as, plan_json, raid_on, readme_layout, rename, rows_in,
+  sign_up, stock, tend, wave_of,
+}
+
+with scenarios
+
+fn with_ann_and_bo(scene: fn(TestClient, TestClient)) {
+  from_monday_noon(() => scene(sign_up("ann"), sign_up("bo")))
+}
+
+fn refusal_in(reply: Reply) -> Text { "{reply.status()} {reply.text_at("error")}" }
+
+fn listed_names(player: TestClient) -> List<Text> {
+  list = player.get("/gardens")
+  List.filled_by(list.int_at("gardens.size"), at => list.text_at("gardens.{at}.name"))
+}
+
+test "a player keeps their garden, token and password under a new name" {
+  with_ann_and_bo((ann, _) => {
+    expect ann.put("/garden/layout", readme_layout).status() == 200
+    own = rename(ann, "zoe")
+    expect own.status() == 200 and own.text_at("name") == "zoe"
+    expect own.json_at("layout") == readme_layout and own.json_at("resting") == "false"
+    expect own.int_at("seeds") == 29 and own.int_at("lettuces") == 12
+    for _ in 0..2 {
+      expect ann.get("/garden").body == own.body
+      expect as_user("zoe").with_login(log_in_as(ann, "zoe")).get("/garden").body == own.body
+      expect refusal_in(log_in_as(ann, "ann")) == "401 bad_password"
+      start([])
+    }
+  })
+}
+
+test "a player is listed and scouted by their new name, and the old one is unknown" {
+  with_ann_and_bo((ann, bo) => {
+    expect ann.post("/name", "name=zoe&password=ann+password", :form).status() == 200
+    expect listed_names(bo) == ["bo", "zoe"] and bo.get("/gardens/zoe").status() == 200
+    expect bo.get("/gardens/ann").status() == 404
+    expect bo.post("/raids", raid_on("ann")).status() == 404
+  })
+}
+
+test "a change of name that's refused changes nothing" {
+  with_ann_and_bo((ann, bo) => {
+    before = ann.get("/garden").body
+    for name in ["bo", "BO"] { expect refusal_in(rename(ann, name)) == "409 taken" }
+    for name in ["", "a/b", "a".repeat(65)] {
+      expect refusal_in(rename(ann, name)) == "400 bad_name"
+    }
+
+    for password in ["wrong", "bo+password"] {
+      expect refusal_in(ann.post("/name", "name=zoe&password={password}", :form))
+        == "403 bad_password"
+    }
+
+    expect ann.post("/name", "name=zoe", :form).status() == 400
+    expect anonymous().post("/name", "name=zoe&password=ann+password", :form).status() == 401
+    expect listed_names(bo) == ["ann", "bo"] and ann.get("/garden").body == before
+    expect log_in_as(ann, "ann").status() == 200
+  })
+}
+
+test "a player may give the name that they have, or change just its case" {
+  with_ann_and_bo((ann, bo) => {
+    for name in ["bo", "Bo"] { expect rename(bo, name).text_at("name") == name }
+    expect ann.get("/gardens/Bo").status() == 200 and ann.get("/gardens/bo").status() == 404
+    for name in ["Bo", "bo"] { expect log_in_as(bo, name).text_at("name") == "Bo" }
+  })
+}
+
+test "whoever takes an old name starts afresh" {
+  with_ann_and_bo((zoe, _) => {
+    expect zoe.put("/garden/layout", readme_layout).status() == 200
+    expect rename(zoe, "zoe").status() == 200
+    newcomer = sign_up("ann").get("/garden")
+    expect newcomer.json_at("layout") == plan_json("...........", "G.........L")
+    expect newcomer.int_at("seeds") == 60
+    expect zoe.get("/garden").json_at("layout") == readme_layout and stock(zoe) == (12, 29)
+    expect refusal_in(rename(zoe, "ann")) == "409 taken"
+  })
+}
+
+test "a change of name doesn't end a rest" {
+  with_ann_and_bo((ann, bo) => {
+    _ = tend(bo)
+    wait(2 * day)
+    expect garden_field(bo, ann, "resting") == "true"
+    own = rename(bo, "cy")
+    expect own.json_at("resting") == "true" and own.int_at("seeds") == 60
+    expect ann.post("/raids", raid_on("cy")).json_at("raid.ranked") == "false"
+  })
+}
+
+test "a new name is the one in a raid and in the league" {
+  with_ann_and_bo((ann, bo) => {
+    expect rename(ann, "zoe").status() == 200
+    for player in [ann, bo] { _ = tend(player) }
+    sent = bo.post("/raids", raid_on("zoe", wave_of(5)))
+    expect ["raider", "defender"].map(it => sent.text_at("raid.{it}")) == ["bo", "zoe"]
+    expect sent.json_at("raid.ranked") == "true"
+    wait(day)
+    expect rows_in(ann) == [(1, "bo", 5, 0, 5), (2, "zoe", 0, 5, -5)]
+  })
+}
+
+test "of two players who ask for a name at once, one gets it" {
+  with_ann_and_bo((ann, bo) => {
+    players = [ann, bo]
+    replies = simulate(only: [], () => tasks.map_index(2, at => rename(players[at], "zoe")))
+    (winner, loser) = if replies[0].status() == 200 { (0, 1) } else { (1, 0) }
+    expect replies[winner].text_at("name") == "zoe" and refusal_in(replies[loser]) == "409 taken"
+    expect listed_names(ann) == [players[loser].name, "zoe"]
+    expect log_in_as(players[winner], "zoe").status() == 200
+    expect log_in_as(players[loser], players[loser].name).status() == 200
+  })
+}
