@@ -1,4 +1,5 @@
 // Changing a name. renaming.tests has what that does to raids and the league.
+import json
 import tasks
 import server/scenarios { Reply, TestClient, anonymous, as_user, day, start, wait }
 import ./playing {
@@ -116,5 +117,67 @@ test "of two players who ask for a name at once, one gets it" {
     expect listed_names(ann) == [players[loser].name, "zoe"]
     expect log_in_as(players[winner], "zoe").status() == 200
     expect log_in_as(players[loser], players[loser].name).status() == 200
+  })
+}
+
+test "a name can't be joined with and changed to at once" {
+  with_ann_and_bo((ann, _) => {
+    (changed, joined) = simulate(only: [], () => {
+      tasks.all(
+        () => rename(ann, "zoe"),
+        () => anonymous().post("/join", "name=Zoe&password=Zoe+password", :form),
+      )
+    })
+
+    is_changed = changed.status() == 200
+    expect refusal_in(if is_changed { joined } else { changed }) == "409 taken"
+    expect listed_names(ann) == if is_changed { ["bo", "zoe"] } else { ["Zoe", "ann", "bo"] }
+  })
+}
+
+test "a name is taken or refused just as in joining" {
+  name = each(
+    "É",
+    "e\u{301}",
+    "é".repeat(32),
+    "é".repeat(33),
+    " zoe ",
+    "z oe",
+    ".",
+    "..",
+    "a%2Fb",
+    "a@b.c",
+    "a\u{200b}",
+    "a\nb",
+    "a\u{0}",
+  )
+  with_ann_and_bo((ann, _) => {
+    changed = rename(ann, name)
+    expect rename(ann, "ann").status() == 200
+    joined = anonymous()
+      .post("/join", json.object().put("name", name).put("password", "a long password").finish())
+    if joined.status() == 201 {
+      expect changed.text_at("name") == joined.text_at("name")
+    } else {
+      expect refusal_in(changed) == refusal_in(joined)
+    }
+  })
+}
+
+// An address may join 600 times in an hour.
+test "changes of name have no limit, and don't use up the one on joining" {
+  set_time_limit(120s)
+  with_ann_and_bo((ann, _) => {
+    for count in 0..650 { expect rename(ann, "ann{count}").status() == 200 }
+    expect stock(ann) == (12, 60) and stock(sign_up("cy")) == (12, 60)
+  })
+}
+
+test "a change of name that repeats an idempotency key happens once" {
+  with_ann_and_bo((ann, _) => {
+    repeater = ann.with_header("idempotency-key", "k")
+    expect rename(repeater, "zoe").status() == 200 and rename(ann, "cy").status() == 200
+    expect refusal_in(rename(repeater, "zoe")) == "409 already_done"
+    expect listed_names(ann) == ["bo", "cy"]
   })
 }

@@ -2,7 +2,7 @@
 // Ann won the week of 2027-01-04 with a raid on Bo, and his raid on her is due on Tuesday the 12th.
 import server/scenarios { day, start, wait }
 import ./main
-import ./playing { log_in, set_clock, stock }
+import ./playing { log_in, rename, rosettes_of, rows_in, set_clock, sign_up, stock }
 
 with scenarios
 
@@ -36,5 +36,23 @@ test "old data is shown as it was, and its game goes on" {
     // They tie in the second week.
     wait(6 * day)
     expect [ann, log_in("bo")].map(player => player.get("/garden").int_at("rosettes")) == [2, 1]
+  })
+}
+
+test "old players can change their names, and their past stays theirs" {
+  on_old_data(() => {
+    (ann, bo) = (log_in("ann"), log_in("bo"))
+    expect rename(ann, "zoe").body == old_garden.replace("ann", "zoe")
+    heir = if each(false, true) { sign_up("cy") } else { bo }
+    expect rename(heir, "ann").int_at("rosettes") == 0
+    newcomer = sign_up(heir.name)
+    for _ in 0..2 {
+      expect ann.get("/raids").body == old_raids and bo.get("/league/2027-01-04").body == old_table
+      expect rosettes_of([ann, heir, newcomer]) == [1, 0, 0]
+      start([])
+    }
+
+    wait(day)
+    expect rows_in(ann).map(row => row.1) == [bo.get("/garden").text_at("name"), "zoe"]
   })
 }
