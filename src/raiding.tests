@@ -1,10 +1,12 @@
 import ./garden { Garden }
 import ./layout { Grounds, Layout }
 import ./league
+import ./renaming
 import ./snails { Wave }
-import ./standings { Counted }
+import ./standings { Counted, Row }
 
 type Player = ann | bo | cy
+type Name = abe | ann | bo | cy | zoe
 type Few = Int where 1 <= it <= 4
 
 // Raids may be settled late, or out of order. In a `slow_night` only the newest is, until one of
@@ -14,14 +16,16 @@ type Move =
   | plant(Player, Few)
   | fence(Player)
   | tend(Player)
+  | rename(Player, Name)
   | night
   | slow_night
   | close_weeks
 
+// Returns the player whose move it is. A change of name is nobody's.
 fn Move.player(self) -> Player? {
   match self {
     :raid(player, _, _) | :plant(player, _) | :fence(player) | :tend(player) => player
-    :night | :slow_night | :close_weeks => none
+    :rename(_, _) | :night | :slow_night | :close_weeks => none
   }
 }
 
@@ -102,23 +106,37 @@ fn play_out(
 // The game begins on Thursday, January 1, 1970, and runs for at most 40 nights.
 const mondays = List.filled_by(7, n => Moment.epoch() + (7 * n - 3) * 24h)
 
-// standings.tests has the model of a table. This is about which raids are in it, and who wins.
-fn check_league(state: State, counted: [Counted], pending: [Sent], now: Moment) {
+// standings.tests has the model of a table. This is about which raids are in it, what its players
+// are called, and who wins. `shown_under` has their names as each week became final.
+fn check_league(
+  state: State,
+  counted: [Counted],
+  pending: [Sent],
+  names: Map<Text, Text>,
+  edit shown_under: Map<Moment, Map<Text, Text>>,
+  now: Moment,
+) {
   var winners = List<Text>()
   for starts in mondays {
     (week, ends) = (Week { starts }, starts + 7 * 24h)
-    rows = standings.table_of(standings.totals_of(counted.filter(it => starts <= it.night < ends)))
     is_final =
       now >= ends and not pending.any(it => starts <= it.due_at < ends and not it.bed.is_resting())
+    if is_final and not shown_under.has(starts) { shown_under[starts] = names }
+    called = shown_under.get(starts) else names
+    raids = counted
+      .filter(it => starts <= it.night < ends)
+      .map(it => Counted { ..it, raider: called[it.raider], defender: called[it.defender] })
+    rows = standings.table_of(standings.totals_of(raids))
     expect league.table_for(state, week) == rows and state.is_final(week, now) == is_final
-    if is_final {
-      winners += rows.filter(row => row.rank == 1).map(row => row.name)
+    for player, name in called {
+      if is_final and rows.any(row => row.rank == 1 and row.name == name) { winners.push(player) }
     }
   }
 
-  for player in Player.all {
-    expect league.rosettes(state, player.name, league.unsaved_winners(state, now))
-      == winners.count(name => name == player.name)
+  for player, name in names {
+    expect state.player_named(name) == some(player)
+    expect league.rosettes(state, player, league.unsaved_winners(state, now))
+      == winners.count(winner => winner == player)
   }
 }
 
@@ -127,7 +145,9 @@ test "the game agrees with a plain model" (moves: [Move; 40]) {
   at_first = each(12, 4, 1)  // Raids compete for the same plants only in a thin bed.
   var models = List.filled(3, Model { lettuces: List.filled(at_first, -1) }), pending = List<Sent>()
   var counted = List<Counted>()
+  var names = Map<Text, Text>(), shown_under = Map<Moment, Map<Text, Text>>()
   for player in Player.all {
+    names[player.name] = player.name
     state.gardens.put(player.name, garden_with(player.name, at_first))
     if at_first < 12 { models[Int(player)].come_back() }  // Thinning a bed takes moves.
   }
@@ -185,6 +205,10 @@ test "the game agrees with a plain model" (moves: [Move; 40]) {
         model.may_gather = false
         model.come_back()
       }
+      :rename(player, wanted) => if not names.values().has(wanted.name) {
+        renaming.rename_garden(edit state, player.name, wanted.name, now)
+        names[player.name] = wanted.name
+      }
       :night | :slow_night => {
         now += 24h
         for edit model in models {
@@ -199,7 +223,7 @@ test "the game agrees with a plain model" (moves: [Move; 40]) {
       :close_weeks => for week in state.weeks.all().keys() { league.close(edit state, week, now) }
     }
 
-    check_league(state, counted, pending, now)
+    check_league(state, counted, pending, names, edit shown_under, now)
     for player in Player.all {
       (own, model) = (state.garden_of(player.name), models[Int(player)])
       expect (own.lettuces, own.seeds) == (model.lettuces.size, model.seeds)
