@@ -70,11 +70,15 @@
 - A request that repeats an `idempotency-key` isn't a new move, so it doesn't end a rest.
 - If `NIGHTFALL` is changed, 48 hours can hold a third night of an absence. A raid on it is a friendly,
   and its defender shows as `resting`.
+- A change of name is checked for its password first, and then for its name. After five wrong
+  passwords, a player gets one try every 30 seconds. One that repeats an `idempotency-key` gets 409
+  `already_done`.
 - A friendly that's still unsettled doesn't keep its week from being final.
 - A player wins a rosette at rank 1 even with a `net` of 0, or with no points at all.
 - If `NIGHTFALL` is after 23:50, a raid may still be being saved as its week ends. So until 10 minutes
   after that nightfall, a look at gardens or the league waits up to 3 seconds for the week's end to
-  be saved, and otherwise shows the week's last moment.
+  be saved, and otherwise shows the week's last moment. In a week's first 10 minutes, a look waits
+  in the same way for a change of name that's still being saved from the week before.
 - A week is saved as final within a moment, if the disk works. From then on it stays final even if the
   server's clock is set back, and a raid that would fall in it is a friendly. So is one that would be
   due before its defender's last move. An empty week that the server was stopped for, or that its

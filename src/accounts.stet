@@ -5,6 +5,7 @@ import server/saved_state { Draft }
 import server/verbs { Verbs }
 import ./garden { Garden }
 import ./garden_routes
+import ./looks
 import ./nightfall
 import ./renaming
 import ./state { database }
@@ -42,11 +43,11 @@ fn log_out(caller: SignedIn<Text>, request: Request) -> Response {
 fn change_name(caller: SignedIn<Text>, request: Request) -> Response {
   login = members.login_in(request, "name")
   members.confirm_password(request, caller, login.password, database)
-  database.write(request, caller, (state, tx) => {
+  looks.while_renaming(() => database.write(request, caller, (state, tx) => {
     player = copy tx.user_id
     members.set_name(edit tx, player, login.name, members.allowed_by_app(), database)
     member = tx.members.get(player) else panic("they've just been renamed")
     renaming.rename_garden(edit state, player, member.name, tx.now)
     garden_routes.after_change(state, tx)
-  })
+  }))
 }

@@ -13,6 +13,7 @@ import ./accounts
 import ./garden
 import ./garden_routes
 import ./league_routes
+import ./looks
 import ./nightfall
 import ./raid_routes
 import ./raiding
@@ -68,7 +69,9 @@ fn main() {
 
   // Check the settings first, since opening the data may upgrade it, and that can't be undone.
   http_config.validate(host)
-  with saved_state.Store = database.open(), settings.Given = settings.give(night) {
+  with saved_state.Store = database.open(),
+      settings.Given = settings.give(night),
+      looks.Renames = looks.RenamesUnderWay() {
     // Up to four cores serve requests. They share what's provided above.
     cores.each(config.core_count(port), _ => {
       http.serve(

@@ -140,7 +140,9 @@ fn without_rehearsals(scenario: fn()) {
 
 fn serve_game_routes() {
   night = nightfall.from_settings()
-  with saved_state.Store = database.open(), settings.Given = settings.give(night) {
+  with saved_state.Store = database.open(),
+      settings.Given = settings.give(night),
+      looks.Renames = looks.RenamesUnderWay() {
     http.serve(
       "127.0.0.1",
       scenarios.port,

@@ -113,3 +113,46 @@ test "whatever fails as a winner changes their name, they log in by the one on t
     expect rosettes_of([ann, bo]) == [1, 0]
   })
 }
+
+test "a name that's still being saved as a week ends doesn't change a final table" {
+  from_monday_noon(() => {
+    (ann, bo, _) = ann_raids_bo()
+    wait(day)
+    set_clock("2027-01-10T23:59:58Z")
+    save_takes = each(3s, 20s)
+    set_disk_fault(:slow(save_takes))
+
+    // The change goes ahead even if its client hangs up.
+    asker = if each(false, true) { ann.with_timeout(1s) } else { ann }
+    (_, seen) = tasks.all(
+      () => rename(asker, "zoe"),
+      () => {
+        _ = tasks.sleep(2500ms)
+        bo.get(first_week)
+      },
+    )
+
+    set_disk_fault(:ok)
+    wait(1m)
+    expect rows_in(bo, first_week) == [(1, "zoe", 2, 0, 2), (2, "bo", 0, 2, -2)]
+    if save_takes == 3s {
+      expect seen.body == bo.get(first_week).body
+    } else {
+      expect seen.json_at("final") == "false"
+    }
+  })
+}
+
+test "a change of name that's over doesn't hold up the end of its week, even on a full disk" {
+  from_monday_noon(() => {
+    (ann, bo, _) = ann_raids_bo()
+    wait(day)
+    set_clock("2027-01-10T23:59:00Z")
+    expect rename(ann, "zoe").status() == 200 and rename(ann, "bo").status() == 409
+    set_disk_fault(:full)
+    expect rename(ann, "cy").status() == 507
+    wait(1m)
+    expect bo.get(first_week).json_at("final") == "true" and rosettes_of([ann, bo]) == [1, 0]
+    expect rows_in(bo, first_week) == [(1, "zoe", 2, 0, 2), (2, "bo", 0, 2, -2)]
+  })
+}
