@@ -41,6 +41,8 @@ fn log_out(caller: SignedIn<Text>, request: Request) -> Response {
 // This doesn't use `members.change_name`, which counts toward an address's hourly limit on joining.
 // It isn't a move, so it doesn't wait for overdue raids.
 fn change_name(caller: SignedIn<Text>, request: Request) -> Response {
+  claim before looks.while_renaming(_) { members.confirm_password returned _ }
+
   login = members.login_in(request, "name")
   members.confirm_password(request, caller, login.password, database)
   looks.while_renaming(() => database.write(request, caller, (state, tx) => {

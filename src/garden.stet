@@ -73,7 +73,11 @@ pub fn Garden.new(name: Str, first_harvest: Moment) -> Garden {
   }
 }
 
-pub fn Garden.with_name(self, name: Str) -> Garden { Garden { ..self, name } }
+pub fn Garden.with_name(self, name: Str) -> Garden {
+  claim result.name == name and Garden { ..result, name: @name } == self
+
+  Garden { ..self, name }
+}
 
 // Returns how many more lettuces can be eaten before the player returns.
 pub fn Garden.at_risk(self) -> Lettuces {

@@ -25,6 +25,8 @@ fn present_table(state: State, week: Week) -> List<Row> {
 }
 
 pub fn table_for(state: State, week: Week) -> List<Row> {
+  claim if state.weeks.row(week) is some(:closed_with(rows, _)) { result == rows }
+
   match state.weeks.get(week) {
     none | some(:open(_)) => present_table(state, week)
     some(:closed_with(rows, _)) => rows
@@ -40,6 +42,8 @@ fn winners_in(state: State, rows: [Row]) -> List<Text> {
 }
 
 fn closing_of(state: State, week: Week) -> WeekStatus {
+  claim result is :closed_with(rows, _) and rows == present_table(state, week)
+
   rows = present_table(state, week)
   winners = winners_in(state, rows)
   :closed_with(rows, winners)
@@ -61,8 +65,40 @@ pub fn close(edit state: State, week: Week, now: Moment) {
   }
 }
 
+// Closes each week that's final, with the table that it shows.
+pub fn close_final_weeks(edit state: State, now: Moment) {
+  claim identical(state.gardens, old state.gardens) and identical(state.raids, old state.raids)
+  claim every week: Week {
+    if (old state).weeks.row(week) is some(:open(_)) and (old state).is_final(week, now) {
+      state.weeks.row(week) == some(closing_of(old state, week))
+    } else {
+      state.weeks.row(week) == (old state).weeks.row(week)
+    }
+  }
+
+  weeks = state.weeks_to_close(now)
+  closings = weeks.map(week => closing_of(state, week))
+  for done, week in weeks {
+    invariant every other: Week {
+      state.weeks.row(other)
+        == if weeks[..done].has(other) {
+          some(closing_of(old state, other))
+        } else {
+          (old state).weeks.row(other)
+        }
+    }
+
+    state.weeks.put(week, closings[done])
+  }
+}
+
+// Returns the winners of the weeks that are final, but have yet to be closed. There are usually
+// none.
 pub fn unsaved_winners(state: State, now: Moment) -> List<Text> {
-  state.weeks_to_close(now).flat_map(week => winners_in(state, present_table(state, week)))
+  open_weeks = state.weeks.all_by(it => it.closes.index).keys()
+  open_weeks
+    .filter(week => state.is_final(week, now))
+    .flat_map(week => winners_in(state, present_table(state, week)))
 }
 
 pub fn rosettes(state: State, player: Str, unsaved_winners: [Text]) -> Int {

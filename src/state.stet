@@ -118,9 +118,14 @@ pub fn State.is_closed(self, week: Week) -> Bool {
   @weeks.read(week, it => it is not :open(_)) else false
 }
 
-// Returns the weeks that are final, but have yet to be closed. There are usually none.
+// Returns the weeks that are final, but have yet to be closed. It doesn't use the index of open
+// weeks, which a proof can't follow.
 pub fn State.weeks_to_close(self, now: Moment) -> List<Week> {
-  @weeks.all_by(it => it.closes.index).keys().filter(week => @is_final(week, now))
+  claim every week: Week {
+    result.has(week) == (@weeks.row(week) is some(:open(_)) and @is_final(week, now))
+  }
+
+  @weeks.all().keys().filter(week => not @is_closed(week) and @is_final(week, now))
 }
 
 // Sees to it that the week will be closed.
