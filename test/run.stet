@@ -15,7 +15,7 @@ data Score { arrivals: Int, eaten: Int }
 data Summary { id: Text, score: Score? }
 data Raids is Json { raids: List<Summary> }
 data Row { rank: Int, name: Text, net: Int }
-data League is Json { table: List<Row> }
+data League is Json { final: Bool, table: List<Row> }
 
 const raider_count = 10
 const maze = `{"rows":["......#=...","..##.#.=#=.","#=.#.=.#..#","G#..#.#..#L","..#..#=.#..","...#.#.#...",".....#....."],"ducks":[]}`
@@ -84,6 +84,18 @@ fn main() {
   if rows.count(row => row.rank == 1 and row.net == 12) != raider_count
       or rows.last() != some(Row { rank: raider_count + 1, name: "bo", net: -36 }) {
     panic("the league's table is wrong")
+  }
+
+  // A name of the longest kind takes over Bo's row, and he can log in by it after a crash.
+  renamed = json.encode(Login { name: "b".repeat(64), password: "a long password" })
+  _ = bo.post("/name", :json(renamed))
+  _ = exec.stop(server, :kill, 0s)
+  server = start(nightfall)
+  _ = bo.post("/login", :json(renamed))
+  if bo.get_json<Garden>("/garden").lettuces != 7 { panic("a new name changed the garden") }
+  league = bo.get_json<League>("/league/{time.date(nightfall).monday()}")
+  if not league.final and league.table.last()?.name != some("b".repeat(64)) {
+    panic("the league doesn't have the new name")
   }
 
   // On Windows, :term is a kill.
