@@ -40,6 +40,7 @@ curl 127.0.0.1:8080/raids -H "$bo"
 |-|-|
 | `POST /join`, `/login` | Takes `name` and `password`, and returns the `token` that the other routes need |
 | `POST /logout` | Ends that token |
+| `POST /name` | Takes a new `name` and your `password`, and returns your garden |
 | `GET /garden` | Your layout, seeds and lettuces, and how many of those are `at_risk` |
 | `PUT /garden/layout` | Saves `rows` and `ducks`, and charges for the pieces that are in new places |
 | `POST /garden/tend` | Gathers a seed from each lettuce, once between nights |
@@ -104,8 +105,14 @@ by `scored`. Players who are equal in both share a `rank`, and come in the order
 
 A week is `final` once it has ended and its ranked raids are settled. Each player of rank 1 then has
 one more of the `rosettes` that their garden shows. A name that isn't a Monday's date gets 400
-`bad_week`, and a week that hasn't begun gets 404. A look at a table reads just that week's raids,
-and takes about 20 ms for 21,000 of them.
+`bad_week`, and a week that hasn't begun gets 404. A look at a table reads at most that week's
+raids, and takes about 20 ms for 21,000 of them.
+
+**Your name** can be changed for free, as often as you like, and that isn't a move. You keep your
+password, your tokens and all that you had, and your old name is free at once. A name that joining
+would refuse gets 400 `bad_name`, another player's in any case 409 `taken`, and a wrong password 403
+`bad_password`. The past stays as it was: a raid shows the names that it was sent with, and a final
+table the names that it had as it became final.
 
 ## What's proved, and what isn't
 
@@ -120,10 +127,10 @@ Proved, for every input:
   changed it, and nobody else can move that mark. Only the routes for tending, planting, saving a
   layout and sending a raid can reach `Garden.come_back` and `Garden.plant`, which move it. That
   nothing else of the owner's does, such as a refused or repeated request, is only tested.
-- **The night comes first.** Whatever the route, a player changes no garden and sends no raid while
-  one that they sent or received is due and unsettled. So an absence can't end before its raids have
-  eaten. That a refusal waits too, and that a move which has waited is then answered as usual, is
-  only tested.
+- **The night comes first.** Whatever the route, a player sends no raid, and changes nothing in a
+  garden but its name, while a raid that they sent or received is due and unsettled. So an absence
+  can't end before its raids have eaten. That a refusal waits too, and that a move which has waited
+  is then answered as usual, is only tested.
 - **Settling.** A raid is due within a day of being sent, and is settled at most once, and not before
   then. Its score follows from its replay. Each snail that arrived eats a lettuce, for as long as
   there's one that stood when the raid was sent, still stands, and is within the limit of 5.
@@ -139,10 +146,12 @@ Proved, for every input:
   the way. The snails are the basket's, one to a tick. More slime never makes a cell slower. This
   takes the program's word for the ticks that each cell costs, and doesn't say when a snail moves or
   stops.
-- **Reports.** A report, its entry in a list and its film are made from the saved raid and its
-  players' names, and from nothing else. Each of the report's fields shows the part of the raid that
-  it's named for, so it says who raided whom. A name never changes, and nor does a settled raid, so
-  nor does its report. How a layout, a replay and a film are written out is only tested.
+- **Reports.** A report, its entry in a list and its film are made from the saved raid, and from
+  nothing else. Each of the report's fields shows the part of the raid that it's named for, and a
+  raid is saved with the names that its players then have, so it says who raided whom. A raid from
+  before names could change shows the ones that they had in those days, which are kept for good. A
+  settled raid never changes, so nor does its report. How a layout, a replay and a film are written
+  out is only tested.
 - **Who sees a raid.** Its two players are both given the same report. Other people's raids make no
   difference to the report or film that you ask for, or to how it's refused, and your list has none
   of them. This trusts the three handlers to pass on the real caller, and says nothing of timing.
@@ -153,8 +162,12 @@ Proved, for every input:
   points are 1, 2 or 3 for each snail that arrived, and a friendly's are 0.
 - **Final weeks.** A week counts as final just when it has ended, or is saved as final, and none of
   its ranked raids is unsettled. From then on no route or job can add a ranked raid to it or alter
-  one. Its winners are saved only once it's final, and never change. This takes the program's word
-  for which week a moment is in.
+  one. Its table and winners are saved only once it's final, and never change, and a saved table is
+  the one that's looked up. If it's still waiting to be saved, a name can change only in a change
+  that saves it too. This takes the program's word for which week a moment is in.
+- **Names.** Whatever the route, only its owner changes a garden's name, and nothing else in that
+  garden changes with it. `POST /name` saves nothing until the password has been accepted. It alters
+  no other garden and no raid, and it saves any final week's table as it stood under the old names.
 - **Tables.** Given the raids that count, `scored` is the sum of a player's, and one night's add at
   most 36 to `conceded`. Given the totals, rows are in order of `net` and `scored`, and are ranked
   as in 1, 1, 3. Finding the raids, sorting them into nights, picking each night's three highest and
@@ -163,7 +176,9 @@ Proved, for every input:
 The proofs trust the library's store and sign-in, and are about calls that return. The rules about
 saved data are also checked at run time, on every change, apart from two: that a replay is of the
 night that was sent, and that an absence outlasts its raids, which follows from one that is checked.
-That a raid has at most 12 points is only checked at run time, as it's settled.
+That a raid has at most 12 points is only checked at run time, as it's settled. It's also only checked,
+on every change, that its player logs in by the name on their garden, and that no two gardens have
+the same name.
 
 Only tested:
 - The rest of the night: the snails' pace, stings, ducks and dawn, and that it never panics. Whole
@@ -176,8 +191,11 @@ Only tested:
 - That a table is just what its week's reports add up to, in any order of settling, and that each
   winner has one rosette, even through crashes and a bad disk. Tables, rosettes and `resting` are
   compared with plain models.
-- That a look doesn't call a week final while one of its raids is still being saved. That holds so
-  long as no save takes over 10 minutes.
+- That a look doesn't call a week final while one of its raids, or a change of name, is still being
+  saved. That holds so long as no save takes over 10 minutes.
+- Which names are refused or taken, that passwords and tokens outlast a change of name, and that a
+  player's row and rosettes follow them and not their old name.
+- That data from before names could change opens, and keeps its reports, tables and rosettes.
 - That a raid goes to the rival that you named, with the snails that your waves describe, and that
   the handlers send reports and films on as they were made.
 - That fair requests are accepted, that a lettuce costs 4, that there's just one harvest between
