@@ -116,74 +116,71 @@ table the names that it had as it became final.
 
 ## What's proved, and what isn't
 
+The proofs cover the game's rules and what may be saved. Reading a request, handing it and its caller
+to those rules, and writing the reply are only tested. The proofs trust the library's store and
+sign-in, and say nothing of a call that panics or never ends.
+
 Proved, for every input:
-- **Layouts.** One is accepted only if it has a path to the lettuce, and is never refused with
-  `no_path` if it has one. One with a path, no ducks, and no more than its share of edging and
-  copper, clear of `G` and `L`, is accepted if its owner can pay. Where ducks may walk is only tested.
-- **The bed that a raid meets.** No route or job can save a raid with a bed other than the
-  defender's at that moment, alter it later, or save a replay of any other bed or basket. Nor can
-  one let a raid eat a lettuce that was planted after it was sent.
-- **Absence.** A garden is never more than 5 lettuces short of what it had when its owner last
-  changed it, and nobody else can move that mark. Only the routes for tending, planting, saving a
-  layout and sending a raid can reach `Garden.come_back` and `Garden.plant`, which move it. That
-  nothing else of the owner's does, such as a refused or repeated request, is only tested.
-- **The night comes first.** Whatever the route, a player sends no raid, and changes nothing in a
-  garden but its name, while a raid that they sent or received is due and unsettled. So an absence
-  can't end before its raids have eaten. That a refusal waits too, and that a move which has waited
-  is then answered as usual, is only tested.
-- **Settling.** A raid is due within a day of being sent, and is settled at most once, and not before
-  then. Its score follows from its replay. Each snail that arrived eats a lettuce, for as long as
+- **Layouts.** One is accepted only if it has a path to the lettuce, and is never refused for lacking
+  a path if it has one. One with a path, no ducks, and no more than its share of edging and copper,
+  clear of `G` and `L`, is accepted if its owner can pay. Where ducks may walk is only tested.
+- **The bed that a raid meets.** A raid is saved with the defender's bed as it stands, and that never
+  changes. Its replay is of that bed and its own basket. It eats no lettuce that was planted after it
+  was sent.
+- **Absence.** You're never more than 5 lettuces short of what you had after your last move. Nobody
+  else can end your absence, and only tending, planting, saving a layout or sending a raid can. That a
+  refused or repeated request doesn't is only tested.
+- **The night comes first.** While a raid that you sent or received is due and unsettled, you can send
+  no raid, and change nothing in your garden but its name. So an absence can't end before its raids
+  have eaten. That a move waits for them, and is then accepted or refused as usual, is only tested.
+- **Settling.** A raid is due within a day of being sent. It's settled at most once, and not before
+  it's due. Its score follows from its replay. Each snail that arrived eats a lettuce, for as long as
   there's one that stood when the raid was sent, still stands, and is within the limit of 5.
-- **Seeds and lettuces.** Whatever the route or job, a player loses just the lettuces that their
-  reports show. Their seeds change by just what those reports give them, what they gather when a
-  harvest is due, and the price of what they plant and lay out. Only they can change their layout
-  or spend, and what costs more than they have is refused and changes nothing.
+- **Seeds and lettuces.** You lose just the lettuces that your reports show. Your seeds change by just
+  what those reports give you, what you gather when a harvest is due, and the price of what you plant
+  and lay out. Only you can change your layout or spend. What costs more than you have is refused, and
+  changes nothing.
 - **Prices.** New edging costs 1 and new copper 3. A duck costs at most 10, and does cost 10 if its
   patrol is new or there's one more duck than before. Saving the same layout again is free. That a
   duck which is kept through a change is free is only tested.
-- **Paths.** In a replay, each snail keeps to a path that was a cheapest one for it, over the slime
-  that the earlier tracks show when it passed the gate. It counts as arrived only if it walked all of
-  the way. The snails are the basket's, one to a tick. More slime never makes a cell slower. This
-  takes the program's word for the ticks that each cell costs, and doesn't say when a snail moves or
-  stops.
-- **Reports.** A report, its entry in a list and its film are made from the saved raid, and from
-  nothing else. Each of the report's fields shows the part of the raid that it's named for, and a
-  raid is saved with the names that its players then have, so it says who raided whom. A raid from
-  before names could change shows the ones that they had in those days, which are kept for good. A
-  settled raid never changes, so nor does its report. How a layout, a replay and a film are written
-  out is only tested.
-- **Who sees a raid.** Its two players are both given the same report. Other people's raids make no
+- **Paths.** Each snail keeps to a path that was a cheapest one for it, over the slime that there was
+  when it passed the gate. It counts as arrived only if it walked all of the way. The snails are the
+  basket's, one to a tick. More slime never makes a cell slower. What a cell costs, how much slime a
+  snail leaves, and when it moves or stops are only tested.
+- **Reports.** A report, its entry in a list and its film show the raid as it was saved, and never
+  change once it's settled. The names in it are the ones that its players had when it was sent, which
+  may since have passed to others.
+- **Who sees a raid.** Its two players are given the same report. Other people's raids make no
   difference to the report or film that you ask for, or to how it's refused, and your list has none
-  of them. This trusts the three handlers to pass on the real caller, and says nothing of timing.
-- **Ranked raids.** Whatever the route, a raid is ranked only if it's due in the 48 hours after its
-  defender's last move, and wouldn't make a third night of ranked raids in them. It is ranked if it's
-  due in those hours, their nights are a day apart and its week isn't already saved as final. That
-  never changes afterward, and only a player's own move can set the time of their last one. Its
-  points are 1, 2 or 3 for each snail that arrived, and a friendly's are 0.
-- **Final weeks.** A week counts as final just when it has ended, or is saved as final, and none of
-  its ranked raids is unsettled. From then on no route or job can add a ranked raid to it or alter
-  one. Its table and winners are saved only once it's final, and never change, and a saved table is
-  the one that's looked up. If it's still waiting to be saved, a name can change only in a change
-  that saves it too. This takes the program's word for which week a moment is in.
-- **Names.** Whatever the route, only its owner changes a garden's name, and nothing else in that
-  garden changes with it. `POST /name` saves nothing until the password has been accepted. It alters
-  no other garden and no raid, and it saves any final week's table as it stood under the old names.
-- **Tables.** Given the raids that count, `scored` is the sum of a player's, and one night's add at
-  most 36 to `conceded`. Given the totals, rows are in order of `net` and `scored`, and are ranked
-  as in 1, 1, 3. Finding the raids, sorting them into nights, picking each night's three highest and
-  who has a row are only tested.
+  of them. This says nothing of how long a reply takes.
+- **Ranked raids.** A raid is ranked only if it's due in the 48 hours after its defender's last
+  recorded move, and those hours have at most two nights of ranked raids. A raid that's due in them
+  is always ranked, unless nightfall has been changed or its week is already saved as final. Whether
+  it's ranked never changes, and nobody else can record a move for you. Its points are 1, 2 or 3 for
+  each snail that arrived, and a friendly's are 0.
+- **Final weeks.** A week is final once it has ended and its ranked raids are settled. While it's
+  final, none of them can change, and none can be added. Its table and winners are saved only once
+  it's final, and no name can change while they wait to be. Once saved, they never change, and the
+  week stays final even if the clock is set back. Which week a moment is in, and who wins, is only
+  tested.
+- **Names.** Only you can change your garden's name, and that changes nothing else in your garden or
+  anyone else's. That it takes your password is only tested.
+- **Tables.** Rows are in order of `net` and then `scored`, with ties ranked as in 1, 1, 3, and `net`
+  is `scored` less `conceded`. Two steps in working out the totals are proved too: adding up the
+  points that a player scored, and the limit of 36 on what they concede in a night. That each row
+  then has the right name and totals is only tested.
 
-The proofs trust the library's store and sign-in, and are about calls that return. The rules about
-saved data are also checked at run time, on every change, apart from two: that a replay is of the
-night that was sent, and that an absence outlasts its raids, which follows from one that is checked.
-That a raid has at most 12 points is only checked at run time, as it's settled. It's also only checked,
-on every change, that its player logs in by the name on their garden, and that no two gardens have
-the same name.
+Checked as the server runs, but not proved:
+- A raid has at most 12 points.
+- You log in by the name on your garden, and no two gardens have exactly the same name.
+
+Most of the proved rules about saved data are also checked on every change.
 
 Only tested:
 - The rest of the night: the snails' pace, stings, ducks and dawn, and that it never panics. Whole
   replays are compared with a plain model, which has its own copy of the table of snails above.
 - That every raid does get settled, at the right time of day, even through crashes and a bad disk.
+- That every move is recorded as one, so that it ends your absence and your rest.
 - That your list has all of your raids, in order. That no other route gives away a raid or a rival's
   seeds is tested by comparing all that a third player is sent, with the secret and without it. That
   leaves out the two rehearsal routes, which have a simpler test, and what's public: `resting`,
@@ -191,13 +188,13 @@ Only tested:
 - That a table is just what its week's reports add up to, in any order of settling, and that each
   winner has one rosette, even through crashes and a bad disk. Tables, rosettes and `resting` are
   compared with plain models.
-- That a look doesn't call a week final while one of its raids, or a change of name, is still being
-  saved. That holds so long as no save takes over 10 minutes.
+- That a week isn't shown as final while one of its raids, or a change of name, is still being saved.
+  That holds so long as no save takes over 10 minutes.
 - Which names are refused or taken, that passwords and tokens outlast a change of name, and that a
   player's row and rosettes follow them and not their old name.
 - That data from before names could change opens, and keeps its reports, tables and rosettes.
-- That a raid goes to the rival that you named, with the snails that your waves describe, and that
-  the handlers send reports and films on as they were made.
+- That a raid goes to the rival that you named, with the snails that your waves describe, and how a
+  layout, a replay and a film are written out.
 - That fair requests are accepted, that a lettuce costs 4, that there's just one harvest between
-  nights, the limits on ducks, waves and raids, and reading and writing JSON.
+  nights, and the limits on ducks, waves and raids.
 - That four Roman snails get at least one through any bed, so that none is unbeatable.
