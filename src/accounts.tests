@@ -1,10 +1,10 @@
 // Changing a name. renaming.tests has what that does to raids and the league.
 import json
 import tasks
-import server/scenarios { Reply, TestClient, anonymous, as_user, day, start, wait }
+import server/scenarios { TestClient, anonymous, as_user, day, start, wait }
 import ./playing {
-  from_monday_noon, garden_field, log_in_as, plan_json, raid_on, readme_layout, rename, rows_in,
-  sign_up, stock, tend, wave_of,
+  from_monday_noon, garden_field, log_in_as, plan_json, raid_on, readme_layout, refusal_in, rename,
+  rows_in, sign_up, stock, tend, wave_of,
 }
 
 with scenarios
@@ -12,8 +12,6 @@ with scenarios
 fn with_ann_and_bo(scene: fn(TestClient, TestClient)) {
   from_monday_noon(() => scene(sign_up("ann"), sign_up("bo")))
 }
-
-fn refusal_in(reply: Reply) -> Text { "{reply.status()} {reply.text_at("error")}" }
 
 fn listed_names(player: TestClient) -> List<Text> {
   list = player.get("/gardens")

@@ -2,7 +2,7 @@
 // Ann won the week of 2027-01-04 with a raid on Bo, and his raid on her is due on Tuesday the 12th.
 import server/scenarios { day, start, wait }
 import ./main
-import ./playing { log_in, rename, rosettes_of, rows_in, set_clock, sign_up, stock }
+import ./playing { log_in, raid_on, rename, rosettes_of, rows_in, set_clock, sign_up, stock, tend }
 
 with scenarios
 
@@ -54,5 +54,13 @@ test "old players can change their names, and their past stays theirs" {
 
     wait(day)
     expect rows_in(ann).map(row => row.1) == [bo.get("/garden").text_at("name"), "zoe"]
+  })
+}
+
+test "a harvest and a raid that old data has far ahead don't hold their player up" {
+  on_old_data(() => {
+    set_clock("2027-01-06T12:00:00Z")
+    expect tend(log_in("ann")).int_at("seeds") == 45 + 12
+    expect log_in("bo").post("/raids", raid_on("ann")).status() == 201
   })
 }

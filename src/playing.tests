@@ -68,6 +68,8 @@ pub fn stock(player: TestClient) -> (Int, Int) {
   (own.int_at("lettuces"), own.int_at("seeds"))
 }
 
+pub fn refusal_in(reply: Reply) -> Text { "{reply.status()} {reply.text_at("error")}" }
+
 pub fn tend(player: TestClient) -> Reply { player.post("/garden/tend", "") }
 
 // Returns a field's JSON, which has to be the same in the player's own garden, in the list and when
