@@ -135,6 +135,14 @@ fn Garden.pay(edit self, price: Int) {
 
 // Gathers a seed from each lettuce, once between one night and the next.
 pub fn Garden.tend(edit self, now: Moment, next_night: Moment) {
+  // Whatever the clock has done, a player who tends waits at most 48 hours for their next harvest.
+  claim if now < next_night <= now + 24h { now < @next_harvest <= now + 48h }
+  claim if now < old @next_harvest <= now + 48h {
+    self == old self
+  } else {
+    @seeds == old @seeds + @lettuces and @next_harvest == next_night
+  }
+
   if now < @next_harvest { return }
   @seeds += @lettuces
   @next_harvest = next_night

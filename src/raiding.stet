@@ -27,6 +27,11 @@ pub fn send(
       and result.orders.basket == basket
   }
 
+  // Whatever the clock has done, only the next 24 hours' raids can stand in a player's way.
+  claim if fails and not (old state).has_overdue_raid(raider, now) {
+    raider == defender or is_at_limit(old state, raider, defender, now)
+  }
+
   if raider == defender {
     fail error.bad_request("you can't raid your own bed", code: "own_bed")
   }
@@ -59,6 +64,27 @@ pub fn send(
   if raid.orders.is_ranked { state.open_week(Week.of(due_at)) }
   state.make_move(raider, now, _ => {})
   raid
+}
+
+// Whether the next 24 hours have a raid of the raider's on this rival, or three on anyone.
+spec fn is_at_limit(state: State, raider: Str, rival: Str, now: Moment) -> Bool {
+  (any id: Text {
+    rival_tonight(state, raider, now, id) is some(raided) and raided == rival
+  })
+    or any first: Text, second: Text, third: Text {
+      first != second
+        and first != third
+        and second != third
+        and rival_tonight(state, raider, now, first) is not none
+        and rival_tonight(state, raider, now, second) is not none
+        and rival_tonight(state, raider, now, third) is not none
+    }
+}
+
+// Returns the raid's defender, if it's the raider's and is due in the next 24 hours.
+spec fn rival_tonight(state: State, raider: Str, now: Moment, id: Str) -> Text? {
+  orders = try state.raids.row(id)?.orders
+  if orders.raider == raider and now < orders.due_at <= now + 24h { orders.defender } else { none }
 }
 
 // Plays the raid out, takes the lettuces, pays both players and saves the report, all in one
