@@ -56,6 +56,11 @@ curl 127.0.0.1:8080/raids -H "$bo"
 The lists of gardens and raids take `limit`, and `from`, which is the last page's `next`. A refusal is
 `{"error": "no_path", "message": "…"}`. A write that repeats an `idempotency-key` happens once.
 
+If the server's clock was ahead and has been put right, nobody is shut out. A harvest that's more
+than 48 hours ahead counts as due, so tending gathers it, and the next is at the next nightfall. A
+raid that's due more than 24 hours ahead doesn't count toward your three, or your one to each rival,
+until it's within 24 hours. It keeps its `due_at`, and happens then.
+
 Tending, planting, saving a layout and sending a raid are *moves*. A move waits until its player's
 raids whose night has fallen are settled, which takes a moment. If they aren't within 10 seconds, as
 on a full disk and for up to a minute afterward, it gets 503 `raids_not_settled`. That changes

@@ -133,7 +133,8 @@ fn Garden.pay(edit self, price: Int) {
   @seeds -= price
 }
 
-// Gathers a seed from each lettuce, once between one night and the next.
+// Gathers a seed from each lettuce, once between one night and the next. A harvest that's more than
+// 48 hours ahead was dated by a wrong clock, and counts as due.
 pub fn Garden.tend(edit self, now: Moment, next_night: Moment) {
   // Whatever the clock has done, a player who tends waits at most 48 hours for their next harvest.
   claim if now < next_night <= now + 24h { now < @next_harvest <= now + 48h }
@@ -143,7 +144,7 @@ pub fn Garden.tend(edit self, now: Moment, next_night: Moment) {
     @seeds == old @seeds + @lettuces and @next_harvest == next_night
   }
 
-  if now < @next_harvest { return }
+  if now < @next_harvest <= now + 48h { return }
   @seeds += @lettuces
   @next_harvest = next_night
 }

@@ -28,7 +28,7 @@ pub fn send(
   }
 
   // Whatever the clock has done, only the next 24 hours' raids can stand in a player's way.
-  claim if fails and not (old state).has_overdue_raid(raider, now) {
+  claim if fails {
     raider == defender or is_at_limit(old state, raider, defender, now)
   }
 
@@ -36,12 +36,12 @@ pub fn send(
     fail error.bad_request("you can't raid your own bed", code: "own_bed")
   }
 
-  waiting = state.raids.all_with_key(it => it.waiting_from, raider).values()
-  if waiting.any(raid => raid.orders.defender == defender) {
+  rivals = rivals_tonight(state, raider, now)
+  if rivals.has(defender) {
     fail error.conflict("your snails are already at that gate", code: "already_raiding")
   }
 
-  if waiting.size >= raids_a_night {
+  if rivals.size >= raids_a_night {
     fail error.conflict("you can send {raids_a_night} raids a night", code: "too_many_raids")
   }
 
@@ -64,6 +64,17 @@ pub fn send(
   if raid.orders.is_ranked { state.open_week(Week.of(due_at)) }
   state.make_move(raider, now, _ => {})
   raid
+}
+
+// Returns the defender of each of the raider's raids that's due in the next 24 hours. A later one
+// was sent while the clock was ahead.
+fn rivals_tonight(state: State, raider: Str, now: Moment) -> List<Text> {
+  state.raids
+    .all_by(it => it.waiting_from)
+    .after((raider, now))
+    .through((raider, now + 24h))
+    .keys()
+    .map(id => state.raids.read(id, it => it.orders.defender) else panic("the index just gave it"))
 }
 
 // Whether the next 24 hours have a raid of the raider's on this rival, or three on anyone.

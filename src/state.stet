@@ -17,8 +17,8 @@ pub GardenIndexes is store.Indexes<Text, Garden> {
 
 pub data RaidIndexes {
   player: store.Index<Text>,
-  waiting_from: store.Index<Text>,
-  unsettled: store.Index<Text>,  // by either player
+  waiting_from: store.Index<(Text, Moment)>,  // by raider and night
+  unsettled: store.Index<Text>,               // by either player
   due: store.Due,
   ranked_on: store.Index<(Text, Moment)>,  // by defender and night
   awaited_in: store.Index<Week>,           // ranked, and not yet settled
@@ -30,7 +30,7 @@ pub RaidIndexes is store.Indexes<Text, Raid> {
     @player.add(raid.orders.raider)
     @player.add(raid.orders.defender)
     if raid.outcome is none {
-      @waiting_from.add(raid.orders.raider)
+      @waiting_from.add((raid.orders.raider, raid.orders.due_at))
       @unsettled.add(raid.orders.raider)
       @unsettled.add(raid.orders.defender)
       @due.add(raid.orders.due_at)
@@ -327,8 +327,9 @@ pub State is saved_state.Stored {
 
     is_ripe = gardens.all_changes(before.gardens, (owner, old_garden, new_garden) => {
       (some(was), some(now)) = (old_garden, new_garden) else return true
+      is_due = was.next_harvest <= tx.now or was.next_harvest > tx.now + 48h
       now.next_harvest == was.next_harvest
-        or (owner == tx.user_id and was.next_harvest <= tx.now < now.next_harvest)
+        or (owner == tx.user_id and is_due and tx.now < now.next_harvest <= tx.now + 24h)
     })
 
     kept_is_ripe = tx.keeps_rule("only its owner gathers a harvest, and not early", is_ripe)

@@ -361,6 +361,9 @@ test "only its owner gathers a harvest, and not early" {
     ("", dusk, dusk + 24h, false),
     ("bo", dusk - 1ms, dusk + 24h, false),
     ("bo", dusk + 1h, dusk + 1h, false),
+    ("bo", dusk, dusk + 24h + 1ms, false),
+    ("bo", dusk - 48h, dusk - 24h, false),
+    ("bo", dusk - 48h - 1ms, dusk - 48h, true),
   )
 
   broken = broken_by(before, player, at: at, state => {
