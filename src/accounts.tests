@@ -4,7 +4,7 @@ import tasks
 import server/scenarios { TestClient, anonymous, as_user, day, start, wait }
 import ./playing {
   from_monday_noon, garden_field, log_in_as, plan_json, raid_on, readme_layout, refusal_in, rename,
-  rows_in, sign_up, stock, tend, wave_of,
+  rows_in, set_clock, sign_up, stock, tend, wave_of,
 }
 
 with scenarios
@@ -159,6 +159,41 @@ test "a name is taken or refused just as in joining" {
     } else {
       expect refusal_in(changed) == refusal_in(joined)
     }
+  })
+}
+
+test "a player has three changes of name between nightfalls, even across a restart" {
+  with_ann_and_bo((ann, bo) => {
+    for name in ["bob", "rob", "Rob"] { expect rename(bo, name).status() == 200 }
+    before = bo.get("/garden").body
+    for _ in 0..2 {
+      expect refusal_in(rename(bo, "bert")) == "409 too_many_names"
+      start([])
+    }
+
+    expect bo.get("/garden").body == before and listed_names(ann) == ["Rob", "ann"]
+    expect log_in_as(bo, "Rob").status() == 200 and log_in_as(bo, "bert").status() == 401
+
+    expect rename(bo, "Rob").status() == 200
+    expect refusal_in(rename(bo, "ann")) == "409 taken"
+    expect refusal_in(rename(bo, "a/b")) == "400 bad_name"
+    expect refusal_in(bo.post("/name", "name=bert&password=wrong", :form)) == "403 bad_password"
+    expect ann.post("/raids", raid_on("Rob")).status() == 201
+
+    set_clock("2027-01-05T02:59:59Z")
+    expect refusal_in(rename(bo, "bert")) == "409 too_many_names"
+    set_clock("2027-01-05T03:01:00Z")
+    expect rename(bo, "bert").status() == 200
+  })
+}
+
+test "of five changes of name at once, three are made, and no earlier refusal counts" {
+  with_ann_and_bo((ann, bo) => {
+    expect ["ann", "a/b", "bo"].map(name => rename(bo, name).status()) == [409, 400, 200]
+    replies = simulate(only: [], () => tasks.map_index(5, at => rename(bo, "bo{at}")))
+    refused = replies.filter(reply => reply.status() != 200)
+    expect refused.map(reply => refusal_in(reply)) == ["409 too_many_names", "409 too_many_names"]
+    expect rename(ann, "zoe").status() == 200
   })
 }
 

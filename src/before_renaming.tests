@@ -64,3 +64,10 @@ test "a harvest and a raid that old data has far ahead don't hold their player u
     expect log_in("bo").post("/raids", raid_on("ann")).status() == 201
   })
 }
+
+test "an old player starts with three changes of name" {
+  on_old_data(() => {
+    ann = log_in("ann")
+    expect ["a", "b", "c", "d"].map(name => rename(ann, name).status()) == [200, 200, 200, 409]
+  })
+}
