@@ -1,7 +1,8 @@
 // What players can do once the server's clock has been wrong, and is put right.
-import server/scenarios { Reply, TestClient, day, kill, start, wait }
+import server/scenarios { Reply, TestClient, day, kill, move_clock, start, wait }
 import ./playing {
-  bunch, from_monday_noon, log_in, raid_on, refusal_in, send_raid, set_clock, sign_up, tend,
+  bunch, from_monday_noon, log_in, moment, raid_on, refusal_in, rename, send_raid, set_clock,
+  sign_up, tend,
 }
 
 with scenarios
@@ -69,5 +70,55 @@ test "a day on a clock that's a year ahead doesn't shut a player out, and its ra
     expect refusal_in(try_raid(ann, "ed")) == "409 too_many_raids"
     wait(day)
     for raid in early { expect ann.get(raid).int_at("raid.score.arrivals") == 12 }
+  })
+}
+
+// Two minutes to either side of a nightfall, or the noon after it.
+table Hour | after_nightfall: Duration {
+  dusk     | -2m
+  night    | 2m
+  noon     | 9h
+}
+
+table Day  | after_monday: Duration {
+  monday   | 0h
+  tuesday  | 24h
+  saturday | 120h
+}
+
+// Sets the clock, forward or back, and returns the next nightfall.
+fn jump_to(date: Day, hour: Hour) -> Moment {
+  nightfall = moment("2027-01-04T03:00:00Z") + date.after_monday
+  move_clock(nightfall + hour.after_nightfall - Clock.now())
+  if hour is :dusk { nightfall } else { nightfall + day }
+}
+
+type Wanted = abe | ann | bo | capital_bo
+data Visit { date: Day, hour: Hour, is_restarted: Bool, names: [Wanted; 3] }
+
+// So a day that the clock comes back to has just the changes that were left in it.
+test "wherever the clock jumps, each day has its own three changes of name" (visits: [Visit; 6]) {
+  set_time_limit(120s)
+  from_monday_noon(() => {
+    (_, bo) = (sign_up("ann"), sign_up("bo"))
+    var name = "bo", changes = List<Moment>()
+    for visit in visits {
+      tonight = jump_to(visit.date, visit.hour)
+      if visit.is_restarted { start([]) }
+      for wanted in visit.names.map(it => if it is :capital_bo { "Bo" } else { it.name }) {
+        reply = rename(bo, wanted)
+        if wanted == "ann" {
+          expect refusal_in(reply) == "409 taken"
+        } else if wanted != name and changes.count(night => night == tonight) == 3 {
+          expect refusal_in(reply) == "409 too_many_names"
+        } else {
+          expect reply.status() == 200
+          if wanted != name { changes.push(tonight) }
+          name = wanted
+        }
+
+        expect bo.get("/garden").text_at("name") == name
+      }
+    }
   })
 }
