@@ -1,11 +1,7 @@
 # Notes
 
 ## Open questions
-- Should a new name show in raids that were already sent, and in weeks that are already final? The
-  ticket says that it's "the name in raids and in the league", but there that would break rules 9 and
-  11, which it doesn't mention. For now the rules win: a raid keeps the names that it was sent with,
-  even before its night, and a final table keeps the names that it had as it became final. So a name
-  in one of those may since have passed to someone else.
+None.
 
 ## Rules that must always hold
 1. No saved bed shuts the snails out, and no bed with a way to the lettuce is refused for lacking one.
@@ -32,6 +28,7 @@
     of it.
 14. No two players have the same name at once, and the name that I log in by is always the one on my
     garden.
+15. While the clock is right, nobody changes their name more than three times between nightfalls.
 
 ## Other rules
 - A server is one circle of friends. Anyone who can reach it may join, see every bed and raid it,
@@ -70,9 +67,12 @@
 - A request that repeats an `idempotency-key` isn't a new move, so it doesn't end a rest.
 - If `NIGHTFALL` is changed, 48 hours can hold a third night of an absence. A raid on it is a friendly,
   and its defender shows as `resting`.
-- A change of name is checked for its password first, and then for its name. After five wrong
-  passwords, a player gets one try every 30 seconds. One that repeats an `idempotency-key` gets 409
-  `already_done`.
+- After five wrong passwords for a change of name, a player gets one try every 30 seconds. A change
+  that repeats an `idempotency-key` gets 409 `already_done`.
+- A change of name counts in the 24 hours before the nightfall that was next when it was made, even if
+  `NIGHTFALL` is then changed. So one that's made while the clock is days ahead counts when that day
+  really comes.
+- A name in a sent raid or a final table may since have passed to someone else.
 - A friendly that's still unsettled doesn't keep its week from being final.
 - A player wins a rosette at rank 1 even with a `net` of 0, or with no points at all.
 - If `NIGHTFALL` is after 23:50, a raid may still be being saved as its week ends. So until 10 minutes

@@ -113,11 +113,13 @@ one more of the `rosettes` that their garden shows. A name that isn't a Monday's
 `bad_week`, and a week that hasn't begun gets 404. A look at a table reads at most that week's
 raids, and takes about 20 ms for 21,000 of them.
 
-**Your name** can be changed for free, as often as you like, and that isn't a move. You keep your
-password, your tokens and all that you had, and your old name is free at once. A name that joining
-would refuse gets 400 `bad_name`, another player's in any case 409 `taken`, and a wrong password 403
-`bad_password`. The past stays as it was: a raid shows the names that it was sent with, and a final
-table the names that it had as it became final.
+**Your name** can be changed for free, three times between one nightfall and the next, and that isn't
+a move. You keep your password, your tokens and all that you had, and your old name is free at once.
+A wrong password gets 403 `bad_password`, a name that joining would refuse 400 `bad_name`, another
+player's in any case 409 `taken`, and then a fourth change 409 `too_many_names`. A change of case
+counts. A refusal doesn't, and nor does giving the name that you have, which gets 200 even after
+three. The past stays as it was: a raid shows the names that it was sent with, and a final table the
+names that it had as it became final.
 
 ## What's proved, and what isn't
 

@@ -49,7 +49,7 @@ fn change_name(caller: SignedIn<Text>, request: Request) -> Response {
     player = copy tx.user_id
     members.set_name(edit tx, player, login.name, members.allowed_by_app(), database)
     member = tx.members.get(player) else panic("they've just been renamed")
-    renaming.rename_garden(edit state, player, member.name, tx.now)
+    renaming.rename_garden(edit state, player, member.name, tx.now, nightfall.next_after(tx.now))
     garden_routes.after_change(state, tx)
   }))
 }

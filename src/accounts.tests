@@ -197,11 +197,24 @@ test "of five changes of name at once, three are made, and no earlier refusal co
   })
 }
 
+test "a restart with another NIGHTFALL brings no more changes of name" {
+  with_ann_and_bo((_, bo) => {
+    for name in ["bob", "rob"] { expect rename(bo, name).status() == 200 }
+    start(["NIGHTFALL={each("11:00", "21:00")}"])
+    expect rename(bo, "Rob").status() == 200
+    expect refusal_in(rename(bo, "bert")) == "409 too_many_names"
+  })
+}
+
 // An address may join 600 times in an hour.
-test "changes of name have no limit, and don't use up the one on joining" {
+test "requests for a name don't use up the limit on joining" {
   set_time_limit(120s)
   with_ann_and_bo((ann, _) => {
-    for count in 0..650 { expect rename(ann, "ann{count}").status() == 200 }
+    for count in 0..650 {
+      expect rename(ann, "ann{count}").status() == if count < 3 { 200 } else { 409 }
+      expect rename(ann, "ann{min(count, 2)}").status() == 200
+    }
+
     expect stock(ann) == (12, 60) and stock(sign_up("cy")) == (12, 60)
   })
 }

@@ -56,6 +56,7 @@ data Model {
   lost: Int = 0,
   is_fenced: Bool = false,
   may_gather: Bool = true,
+  names_asked: Int = 0,      // since the last night
   nights_away: Int? = none,  // since their last move
   conceded_on: Set<Moment> = Set(),
 }
@@ -206,13 +207,22 @@ test "the game agrees with a plain model" (moves: [Move; 40]) {
         model.come_back()
       }
       :rename(player, wanted) => if not names.values().has(wanted.name) {
-        renaming.rename_garden(edit state, player.name, wanted.name, now)
+        edit model = models[Int(player)]
+        if wanted.name != names[player.name] { model.names_asked += 1 }
+        is_allowed = wanted.name == names[player.name] or model.names_asked <= 3
+        renaming.rename_garden(edit state, player.name, wanted.name, now, now + 24h) catch _ {
+          expect not is_allowed
+          continue
+        }
+
+        expect is_allowed
         names[player.name] = wanted.name
       }
       :night | :slow_night => {
         now += 24h
         for edit model in models {
           model.may_gather = true
+          model.names_asked = 0
           model.nights_away = model.nights_away.map(nights => nights + 1)
         }
 

@@ -69,11 +69,18 @@ pub WeekIndexes is store.Indexes<Week, WeekStatus> {
   }
 }
 
+pub const names_a_night = 3
+pub type NameChanges = Int where 1 <= it <= names_a_night
+
 pub type State {
   // A garden's key is its player's id.
   pub gardens: store.Table<Text, Garden, store.InMemory, GardenIndexes> = store.Table(),
   pub raids: store.Table<Text, Raid, store.InMemory, RaidIndexes> = store.Table(),
   pub weeks: store.Table<Week, WeekStatus, store.InMemory, WeekIndexes> = store.Table(),
+
+  // By player, and the nightfall that came next. Every day's count is kept, since a clock that was
+  // wrong may come back to any of them.
+  pub name_changes: store.Table<(Text, Moment), NameChanges> = store.Table(),
 }
 
 pub State is store.Tables
@@ -158,7 +165,8 @@ pub State is saved_state.Stored {
   }
 
   fn rules(before: State, after: State, edit tx: Tx) {
-    State { gardens, raids, weeks } = after  // A new table won't compile until it's listed here.
+    // A new table won't compile until it's listed here.
+    State { gardens, raids, weeks, name_changes } = after
 
     // A change that's made for nobody is a night's work, which may take lettuces and give seeds.
     only_own = gardens.all_changes(before.gardens, (owner, old_garden, new_garden) => {
@@ -190,6 +198,25 @@ pub State is saved_state.Stored {
 
     kept_closes_first = tx.keeps_rule("a final table keeps its names", closes_first)
     proved require kept_closes_first
+
+    // A count's type stops it at three, so this rule and the next limit a night's changes of name.
+    is_counted = gardens.all_changes(before.gardens, (owner, old_garden, new_garden) => {
+      (some(was), some(now)) = (old_garden, new_garden) else return true
+      is_uncounted = name_changes.all_changes(before.name_changes, (key, _, _) => key.0 != owner)
+      now.name == was.name or not is_uncounted
+    })
+
+    kept_is_counted = tx.keeps_rule("a change of name is counted", is_counted)
+    proved require kept_is_counted
+
+    counts_up = name_changes.all_changes(before.name_changes, ((player, tonight), was, now) => {
+      now == some((was else 0) + 1)
+        and tx.now < tonight <= tx.now + 24h
+        and gardens.get(player)?.name != before.gardens.get(player)?.name
+    })
+
+    kept_counts_up = tx.keeps_rule("only a change of name adds to tonight's count", counts_up)
+    proved require kept_counts_up
 
     // Only a player's own change can alter either name. A proof can't see into the members.
     if tx.members.get(tx.user_id) is some(member) {

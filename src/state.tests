@@ -116,11 +116,17 @@ test "only its owner can change a layout or spend seeds" {
   }
 }
 
-fn rename_bo(edit state: State) { edit_bo(edit state, bo => bo = bo.with_name("bob")) }
+fn rename_uncounted(edit state: State) { edit_bo(edit state, bo => bo = bo.with_name("bob")) }
+
+// Renames Bo, in a change that's made `at` that time.
+fn rename_bo(edit state: State, at: Duration = 0s) {
+  rename_uncounted(edit state)
+  state.name_changes.put(("bo", Moment.epoch() + at + 1h), 1)
+}
 
 test "only its owner changes a garden's name" {
   player = each("bo", "ann", "")
-  expect is_allowed(ann_and_bo(), player, rename_bo) == (player == "bo")
+  expect is_allowed(ann_and_bo(), player, state => rename_bo(edit state)) == (player == "bo")
 }
 
 test "a change of name leaves the garden as it was" {
@@ -133,11 +139,41 @@ test "a change of name leaves the garden as it was" {
 test "a final table keeps its names" {
   var before = ann_and_bo()
   before.open_week(first_week)
-  expect is_allowed(before, "bo", rename_bo, at: next_monday - 1ms)
-  expect broken_by(before, "bo", rename_bo, at: next_monday) == "a final table keeps its names"
+  (at, broken) = each((next_monday - 1ms, ""), (next_monday, "a final table keeps its names"))
+  expect broken_by(before, "bo", state => rename_bo(edit state, at), at) == broken
+
+  now = Moment.epoch() + next_monday
   expect is_allowed(before, "bo", at: next_monday, state => {
-    renaming.rename_garden(edit state, "bo", "bob", Moment.epoch() + next_monday)
+    renaming.rename_garden(edit state, "bo", "bob", now, now + dusk) catch _ {
+      panic("it's his first")
+    }
   })
+}
+
+test "a change of name is counted" {
+  rule = "a change of name is counted"
+  expect broken_by(ann_and_bo(), "bo", rename_uncounted) == rule
+  expect rule == broken_by(ann_and_bo(), "bo", state => {
+    rename_uncounted(edit state)
+    state.name_changes.put(("ann", Moment.epoch() + dusk), 1)
+  })
+}
+
+test "only a change of name adds to tonight's count" {
+  rule = "only a change of name adds to tonight's count"
+  var before = ann_and_bo()
+  tonight = ("bo", Moment.epoch() + dusk)
+  before.name_changes.put(tonight, 2)
+  (night, count, is_fair) =
+    each((dusk, 3, true), (dusk, 1, false), (24h, 1, true), (24h + 1ms, 1, false), (0s, 1, false))
+  broken = broken_by(before, "bo", state => {
+    rename_uncounted(edit state)
+    state.name_changes.put(("bo", Moment.epoch() + night), count)
+  })
+
+  expect broken == if is_fair { "" } else { rule }
+  expect broken_by(before, "bo", state => state.name_changes.put(tonight, 3)) == rule
+  expect broken_by(before, "bo", state => state.name_changes.remove(tonight)) == rule
 }
 
 test "a player logs in by the name on their garden" {
@@ -398,7 +434,7 @@ test "a move comes after its player's overdue raids" {
 
   expect expected == broken_by(before, player, state => state.raids.put("2", Raid { orders }), at)
   expect is_allowed(before, player, _ => {}, at)  // as when they log in
-  expect is_allowed(before, "bo", rename_bo, at)
+  expect is_allowed(before, "bo", state => rename_bo(edit state, at), at)
 }
 
 const first_week = Week.of(Moment.epoch())
