@@ -1,8 +1,8 @@
 // What players can do once the server's clock has been wrong, and is put right.
 import server/scenarios { Reply, TestClient, day, kill, move_clock, start, wait }
 import ./playing {
-  bunch, from_monday_noon, log_in, moment, raid_on, refusal_in, rename, send_raid, set_clock,
-  sign_up, tend,
+  bunch, from_monday_noon, log_in, moment, raid_on, refusal_in, rename, rows_in, send_raid,
+  set_clock, sign_up, tend,
 }
 
 with scenarios
@@ -120,5 +120,30 @@ test "wherever the clock jumps, each day has its own three changes of name" (vis
         expect bo.get("/garden").text_at("name") == name
       }
     }
+  })
+}
+
+test "setting the clock back across nightfall brings no more raids for that night" {
+  with_five_players(() => {
+    (ann, rivals) = (log_in("ann"), ["bo", "cy", "di"])
+    for rival in rivals {
+      _ = tend(log_in(rival))
+      _ = send_raid(ann, rival, bunch)
+    }
+
+    wait(moment("2027-01-05T03:00:10Z") - Clock.now())
+    expect rows_in(ann)[0] == (1, "ann", 36, 0, 36)
+    move_clock(-2m)
+    if each(false, true) { start([]) }
+    for rival in rivals {
+      expect refusal_in(try_raid(ann, rival)) == "409 already_raiding"
+    }
+
+    expect refusal_in(try_raid(ann, "ed")) == "409 too_many_raids"
+
+    wait(moment("2027-01-05T03:05:00Z") - Clock.now())
+    expect rows_in(ann)[0] == (1, "ann", 36, 0, 36)
+    sent = try_raid(ann, "bo")
+    expect sent.status() == 201 and sent.text_at("raid.due_at") == "2027-01-06T03:00:00.000Z"
   })
 }
