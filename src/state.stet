@@ -18,6 +18,7 @@ pub GardenIndexes is store.Indexes<Text, Garden> {
 pub data RaidIndexes {
   player: store.Index<Text>,
   waiting_from: store.Index<(Text, Moment)>,  // by raider and night
+  sent_for: store.Index<(Text, Moment)>,      // by raider and night
   unsettled: store.Index<Text>,               // by either player
   due: store.Due,
   ranked_on: store.Index<(Text, Moment)>,  // by defender and night
@@ -29,6 +30,7 @@ pub RaidIndexes is store.Indexes<Text, Raid> {
   fn add_keys(edit self, _id: Text, raid: Raid) {
     @player.add(raid.orders.raider)
     @player.add(raid.orders.defender)
+    @sent_for.add((raid.orders.raider, raid.orders.due_at))
     if raid.outcome is none {
       @waiting_from.add((raid.orders.raider, raid.orders.due_at))
       @unsettled.add(raid.orders.raider)
@@ -291,6 +293,25 @@ pub State is saved_state.Stored {
 
     kept_is_tonight = tx.keeps_rule("a new raid is due within a day", is_tonight)
     proved require kept_is_tonight
+
+    // These two count settled raids too, and don't look at the clock.
+    three_a_night = raids.all_changes(before.raids, (_, old_raid, new_raid) => {
+      (none, some(raid)) = (old_raid, new_raid) else return true
+      raids.count_by(it => it.sent_for, (raid.orders.raider, raid.orders.due_at)) <= 3
+    })
+
+    kept_three_a_night = tx.keeps_rule("a player sends three raids for a night", three_a_night)
+    proved require kept_three_a_night
+
+    one_each = raids.all_changes(before.raids, (id, old_raid, new_raid) => {
+      (none, some(raid)) = (old_raid, new_raid) else return true
+      not raids
+        .all_with_key(it => it.sent_for, (raid.orders.raider, raid.orders.due_at))
+        .any(row => row.key() != id and row.value().orders.defender == raid.orders.defender)
+    })
+
+    kept_one_each = tx.keeps_rule("a player raids a rival once a night", one_each)
+    proved require kept_one_each
 
     is_scored = raids.all_changes(before.raids, (_, _, new_raid) => {
       (some(orders), some(outcome)) = (new_raid?.orders, new_raid?.outcome) else return true

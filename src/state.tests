@@ -92,6 +92,34 @@ test "a new raid is due within a day" {
     == if is_fair { "" } else { "a new raid is due within a day" }
 }
 
+fn anns_raid_on(defender: Str, due: Duration = dusk) -> Raid {
+  names = Names { raider: "ann", defender }
+  Raid { orders: Orders { ..anns_orders(), defender, names, due_at: Moment.epoch() + due } }
+}
+
+test "a player sends three raids for a night, and one to each rival, even once they're settled" {
+  (earlier, rival, due, broken) = each(
+    (2, "ed", dusk, ""),
+    (3, "ed", dusk, "a player sends three raids for a night"),
+    (2, "bo", dusk, "a player raids a rival once a night"),
+    (3, "bo", dusk + 1h, ""),
+  )
+
+  var before = State {}
+  for name in ["ann", "bo", "cy", "di", "ed"] {
+    before.gardens.put(name, Garden(name, Moment.epoch()))
+  }
+
+  is_settled = each(false, true)
+  for name in ["bo", "cy", "di"][..earlier] {
+    var raid = anns_raid_on(name)
+    if is_settled { raid.outcome = raid.orders.carry_out(12, 0) }
+    before.raids.put(name, raid)
+  }
+
+  expect broken_by(before, "ann", state => state.raids.put("1", anns_raid_on(rival, due))) == broken
+}
+
 fn edit_bo(edit state: State, change: fn(edit Garden)) { _ = state.gardens.update("bo", change) }
 
 test "only its owner can change a layout or spend seeds" {
