@@ -29,6 +29,7 @@ None.
 14. No two players have the same name at once, and the name that I log in by is always the one on my
     garden.
 15. While the clock is right, nobody changes their name more than three times between nightfalls.
+16. Whatever the clock does, I can't send more than three raids for one nightfall, or two to one rival.
 
 ## Other rules
 - A server is one circle of friends. Anyone who can reach it may join, see every bed and raid it,
@@ -57,6 +58,8 @@ None.
 - A move at or after a raid's `due_at`, by its raider or its defender, comes after that raid. It's
   judged, priced and answered on what the raid left, and the raid no longer counts toward its
   sender's three. A move before `due_at` comes first.
+- While the server runs, a step back of its clock by up to a minute doesn't reopen a night that has
+  fallen, so a new raid may be due a night later.
 - Nothing else waits for a raid, not even a change of name. So until it's settled, a look at a
   garden, or a third player's raid on it, shows the lettuces that it has yet to eat.
 - Snails eat the oldest lettuces first. One night's raids are usually settled in the order that they

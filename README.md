@@ -59,7 +59,8 @@ The lists of gardens and raids take `limit`, and `from`, which is the last page'
 If the server's clock was ahead and has been put right, nobody is shut out. A harvest that's more
 than 48 hours ahead counts as due, so tending gathers it, and the next is at the next nightfall. A
 raid that's due more than 24 hours ahead doesn't count toward your three, or your one to each rival,
-until it's within 24 hours. It keeps its `due_at`, and happens then.
+until it's within 24 hours. It keeps its `due_at`, and happens then. Any raid that's due in the next
+24 hours does count, even if it was settled before the clock was set back.
 
 Tending, planting, saving a layout and sending a raid are *moves*. A move waits until its player's
 raids whose night has fallen are settled, which takes a moment. If they aren't within 10 seconds, as

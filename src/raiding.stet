@@ -27,10 +27,8 @@ pub fn send(
       and result.orders.basket == basket
   }
 
-  // Whatever the clock has done, only the next 24 hours' raids can stand in a player's way.
-  claim if fails {
-    raider == defender or is_at_limit(old state, raider, defender, now)
-  }
+  // Whatever the clock has done, it's just the next 24 hours' raids that stand in a player's way.
+  claim fails == (raider == defender or is_at_limit(old state, raider, defender, now))
 
   if raider == defender {
     fail error.bad_request("you can't raid your own bed", code: "own_bed")
@@ -66,11 +64,11 @@ pub fn send(
   raid
 }
 
-// Returns the defender of each of the raider's raids that's due in the next 24 hours. A later one
-// was sent while the clock was ahead.
+// Returns the defender of each of the raider's raids that's due in the next 24 hours. If the
+// clock has been set back, one of those may be settled already, and others may be due much later.
 fn rivals_tonight(state: State, raider: Str, now: Moment) -> List<Text> {
   state.raids
-    .all_by(it => it.waiting_from)
+    .all_by(it => it.sent_for)
     .after((raider, now))
     .through((raider, now + 24h))
     .keys()

@@ -17,9 +17,8 @@ pub GardenIndexes is store.Indexes<Text, Garden> {
 
 pub data RaidIndexes {
   player: store.Index<Text>,
-  waiting_from: store.Index<(Text, Moment)>,  // by raider and night
-  sent_for: store.Index<(Text, Moment)>,      // by raider and night
-  unsettled: store.Index<Text>,               // by either player
+  sent_for: store.Index<(Text, Moment)>,  // by raider and night
+  unsettled: store.Index<Text>,           // by either player
   due: store.Due,
   ranked_on: store.Index<(Text, Moment)>,  // by defender and night
   awaited_in: store.Index<Week>,           // ranked, and not yet settled
@@ -32,7 +31,6 @@ pub RaidIndexes is store.Indexes<Text, Raid> {
     @player.add(raid.orders.defender)
     @sent_for.add((raid.orders.raider, raid.orders.due_at))
     if raid.outcome is none {
-      @waiting_from.add((raid.orders.raider, raid.orders.due_at))
       @unsettled.add(raid.orders.raider)
       @unsettled.add(raid.orders.defender)
       @due.add(raid.orders.due_at)
