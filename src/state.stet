@@ -17,8 +17,9 @@ pub GardenIndexes is store.Indexes<Text, Garden> {
 
 pub data RaidIndexes {
   player: store.Index<Text>,
-  sent_for: store.Index<(Text, Moment)>,  // by raider and night
-  unsettled: store.Index<Text>,           // by either player
+  sent_for: store.Index<(Text, Moment)>,       // by raider and night
+  unsettled: store.Index<Text>,                // by either player
+  in_line: store.Index<(Text, Moment, Text)>,  // unsettled, by defender, night and id
   due: store.Due,
   ranked_on: store.Index<(Text, Moment)>,  // by defender and night
   awaited_in: store.Index<Week>,           // ranked, and not yet settled
@@ -26,13 +27,14 @@ pub data RaidIndexes {
 }
 
 pub RaidIndexes is store.Indexes<Text, Raid> {
-  fn add_keys(edit self, _id: Text, raid: Raid) {
+  fn add_keys(edit self, id: Text, raid: Raid) {
     @player.add(raid.orders.raider)
     @player.add(raid.orders.defender)
     @sent_for.add((raid.orders.raider, raid.orders.due_at))
     if raid.outcome is none {
       @unsettled.add(raid.orders.raider)
       @unsettled.add(raid.orders.defender)
+      @in_line.add((raid.orders.defender, raid.orders.due_at, id))
       @due.add(raid.orders.due_at)
     }
 
@@ -105,6 +107,27 @@ pub fn State.has_overdue_raid(self, player: Str, now: Moment) -> Bool {
   }
 
   @raids.all_with_key(it => it.unsettled, player).any(row => row.value().orders.due_at <= now)
+}
+
+// Returns the raid that's next to happen on the player's bed. Raids go by their night, and then by
+// id, which is the order that they were sent in even if the clock was set back.
+pub fn State.first_in_line(self, defender: Str) -> Text? {
+  claim if result is some(first) { @due_on_bed(defender, first) is not none }
+  claim every id: Text {
+    if @due_on_bed(defender, id) is some(due_at) {
+      result is some(first)
+        and @due_on_bed(defender, first) is some(first_due_at)
+        and (first_due_at < due_at or (first_due_at == due_at and first <= id))
+    }
+  }
+
+  @raids.all_by(it => it.in_line).under(defender).limit(1).keys().first()
+}
+
+// Returns the raid's night, if it's on the defender's bed and isn't yet settled.
+spec fn State.due_on_bed(self, defender: Str, id: Str) -> Moment? {
+  raid = try @raids.row(id)
+  if raid.orders.defender == defender and raid.outcome is none { raid.orders.due_at } else { none }
 }
 
 // Returns whether the week has ended, and all of its ranked raids are settled.
@@ -282,6 +305,15 @@ pub State is saved_state.Stored {
 
     kept_happens_once = tx.keeps_rule("a raid happens once, and not before its night", happens_once)
     proved require kept_happens_once
+
+    // Otherwise what a night eats could depend on which raid the server got to first.
+    in_order = raids.all_changes(before.raids, (id, old_raid, new_raid) => {
+      (none, some(raid)) = (old_raid?.outcome, new_raid) else return true
+      raid.outcome is none or before.first_in_line(raid.orders.defender) == some(id)
+    })
+
+    kept_in_order = tx.keeps_rule("a bed's raids happen in order", in_order)
+    proved require kept_in_order
 
     // Otherwise a raid could be sent with its night already past, or never to come.
     is_tonight = raids.all_changes(before.raids, (_, old_raid, new_raid) => {

@@ -275,6 +275,23 @@ test "a raid happens once, and not before its night" {
   }
 }
 
+test "a bed's raids happen in order" {
+  (id, defender, due, is_ahead) = each(
+    ("0", "bo", dusk, true),
+    ("2", "bo", dusk, false),
+    ("2", "bo", dusk - 1ms, true),
+    ("0", "bo", dusk + 1ms, false),
+    ("0", "cy", dusk - 1ms, false),
+  )
+
+  var before = raid_sent(), other = anns_raid_on(defender, due)
+  is_settled = each(false, true)
+  if is_settled { other.outcome = other.orders.carry_out(12, 0) }
+  before.raids.put(id, other)
+  expect broken_by(before, "", settle, at: dusk)
+    == if is_ahead and not is_settled { "a bed's raids happen in order" } else { "" }
+}
+
 test "a raid is ranked unless its defender rests" {
   (has_moved, is_ranked) = (each(false, true), each(false, true))
   var before = ann_and_bo()
