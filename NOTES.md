@@ -30,6 +30,7 @@ None.
     garden.
 15. While the clock is right, nobody changes their name more than three times between nightfalls.
 16. Whatever the clock does, I can't send more than three raids for one nightfall, or two to one rival.
+17. What a night's raids eat never depends on when the server stopped or started.
 
 ## Other rules
 - A server is one circle of friends. Anyone who can reach it may join, see every bed and raid it,
@@ -62,8 +63,7 @@ None.
   fallen, so a new raid may be due a night later.
 - Nothing else waits for a raid, not even a change of name. So until it's settled, a look at a
   garden, or a third player's raid on it, shows the lettuces that it has yet to eat.
-- Snails eat the oldest lettuces first. One night's raids are usually settled in the order that they
-  were sent, but not always.
+- Snails eat the oldest lettuces first.
 - Seeds go by the snails that arrived, even if there was no lettuce left for them to eat.
 - A player's first harvest is after their first night. Missed harvests don't pile up.
 - A rival's name has to be written as `GET /gardens` shows it, in the same case.

@@ -94,6 +94,9 @@ It gives no thought to ducks or stings. It slimes a cell as it leaves it, or giv
 layer, up to 3, takes a tick off the cell (down to 1), and a third off copper's extra. So a snail
 that waits has an easier path, but a tight bunch gets past a duck.
 
+The raids that are due on one bed happen in order of `due_at`, and then in the order that they were
+sent, which is the reverse of its owner's `GET /raids`.
+
 **In the morning** each snail that arrived has eaten a lettuce, if any that stood when its raid was
 sent was left. But you can lose only 5 between one move of yours and the next, however long you're
 away. Both players get 2 seeds, and each snail earns one more: for the raider if it arrived, and for

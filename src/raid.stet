@@ -36,7 +36,11 @@ pub data Outcome {
   points: Points = 0,
 }
 
-pub data Raid { orders: Orders, outcome: Outcome? = none }
+pub data Raid {
+  orders: Orders,
+  outcome: Outcome? = none,
+  turns_given: Tally = 0,  // how often the job has come to it, and settled an earlier raid instead
+}
 
 // Returns the seeds that this raid's report gives the player.
 pub fn Raid.seeds_for(self, player: Str) -> Int {

@@ -21,7 +21,7 @@ pub fn add_routes(edit router: http.Router<Text>) {
   router.background(() => jobs.when_due(database, state => state.raids.times(it => it.due), settle))
 }
 
-fn settle(edit state: State, edit tx: Tx, id: Str) { raiding.settle(edit state, id, tx.now) }
+fn settle(edit state: State, edit tx: Tx, id: Str) { raiding.take_turn(edit state, id, tx.now) }
 
 data NewRaid is Json { rival: Text, waves: List<Wave> }
 

@@ -172,7 +172,7 @@ test "two raids on a thin bed share what stood, and leave what was planted after
     start([])
     wait(day)
     expect stock(bo).0 == 10
-    expect raids.map(raid => bo.get(raid).int_at("raid.score.eaten")).sorted() == [0, 2]
+    expect raids.map(raid => bo.get(raid).int_at("raid.score.eaten")) == [2, 0]
   })
 }
 

@@ -96,6 +96,21 @@ spec fn rival_tonight(state: State, raider: Str, now: Moment, id: Str) -> Text? 
   if orders.raider == raider and now < orders.due_at <= now + 24h { orders.defender } else { none }
 }
 
+// Settles whichever raid is first in line at this one's bed, since the job comes to due raids in no
+// fixed order. If that's another, this one gets a new time in the job's index, to have another
+// turn. That time goes by `due_at`, since `now` may be from a clock that's far ahead.
+pub fn take_turn(edit state: State, id: Str, now: Moment) {
+  var raid = state.raids.get(id) else panic("a raid is never removed")
+  if raid.outcome is not none or now < raid.orders.due_at { return }
+
+  first = state.first_in_line(raid.orders.defender) else panic("this raid is in that line")
+  settle(edit state, first, now)
+  if first != id {
+    raid.turns_given += 1
+    state.raids.put(id, raid)
+  }
+}
+
 // Plays the raid out, takes the lettuces, pays both players and saves the report, all in one
 // change.
 pub fn settle(edit state: State, id: Str, now: Moment) {

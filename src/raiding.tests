@@ -9,8 +9,8 @@ type Player = ann | bo | cy
 type Name = abe | ann | bo | cy | zoe
 type Few = Int where 1 <= it <= 4
 
-// Raids may be settled late, or out of order. In a `slow_night` only the newest is, until one of
-// another's players wants to move. Weeks may be closed late too.
+// The job may come to raids late, or out of order. In a `slow_night` it comes only to the newest,
+// until one of another's players wants to move. Weeks may be closed late too.
 type Move =
   | raid(Player, Player, Few)
   | plant(Player, Few)
@@ -72,19 +72,26 @@ fn Model.is_resting(self) -> Bool { @nights_away is not some(0 | 1) }
 
 data Sent { turn: Int, raider: Int, defender: Int, snails: Int, bed: Model, due_at: Moment }
 
+// Like the store's, these sort in the order that they were made.
+fn id_of(turn: Int) -> Text { turn.zero_pad(2) }
+
 fn Sent.holds_up(self, player: Player, now: Moment) -> Bool {
   now >= @due_at and [@raider, @defender].has(Int(player))
 }
 
-// Settles a raid, both in the game and in the model.
-fn play_out(
-  sent: Sent,
+// Has the job come to a raid. What happens is the one that was sent first to that bed.
+fn give_turn(
+  asked: Sent,
   edit state: State,
+  edit pending: List<Sent>,
   edit models: List<Model>,
   edit counted: List<Counted>,
   now: Moment,
 ) {
-  for _ in 0..2 { settle(edit state, "{sent.turn}", now) }  // The second does nothing.
+  sent =
+    pending.remove(pending.find_where(it => it.defender == asked.defender) else panic("it waits"))
+  take_turn(edit state, id_of(asked.turn), now)
+  take_turn(edit state, id_of(sent.turn), now)  // This one's settled, so it does nothing.
   arrivals = if sent.bed.is_fenced { max(sent.snails - 3, 0) } else { sent.snails }
   models[sent.raider].seeds += 2 + arrivals
   edit victim = models[sent.defender]
@@ -155,15 +162,23 @@ test "the game agrees with a plain model" (moves: [Move; 40]) {
 
   for turn, move in moves {
     if move.player() is some(player) {
-      overdue = pending.filter(sent => sent.holds_up(player, now))
-      expect state.has_overdue_raid(player.name, now) == not overdue.is_empty()
-      for sent in overdue { play_out(sent, edit state, edit models, edit counted, now) }
-      pending.retain(sent => not sent.holds_up(player, now))
+      loop {
+        overdue = pending.filter(sent => sent.holds_up(player, now))
+        expect state.has_overdue_raid(player.name, now) == not overdue.is_empty()
+        give_turn(
+          overdue.last() else break,
+          edit state,
+          edit pending,
+          edit models,
+          edit counted,
+          now,
+        )
+      }
     }
 
     match move {
       :raid(from, to, count) => {
-        (id, raider, defender) = ("{turn}", Int(from), Int(to))
+        (id, raider, defender) = (id_of(turn), Int(from), Int(to))
         is_allowed =
           from != to and not pending.any(it => (it.raider, it.defender) == (raider, defender))
         _ = send(edit state, id, from.name, to.name, snails_of(count), now, now + 24h) catch _ {
@@ -226,8 +241,9 @@ test "the game agrees with a plain model" (moves: [Move; 40]) {
           model.nights_away = model.nights_away.map(nights => nights + 1)
         }
 
-        for sent in pending.split_off(if move is :night { 0 } else { max(pending.size - 1, 0) }) {
-          play_out(sent, edit state, edit models, edit counted, now)
+        for _ in 0..(if move is :night { pending.size } else { 1 }) {
+          newest = copy pending.last() else break
+          give_turn(newest, edit state, edit pending, edit models, edit counted, now)
         }
       }
       :close_weeks => for week in state.weeks.all().keys() { league.close(edit state, week, now) }
@@ -249,6 +265,18 @@ test "a raid counts toward its sender's limits from 24 hours before it's due" {
   _ = send(edit state, "1", "ann", "bo", snails_of(1), due_at - 1h, due_at)
   (early, is_counted) = each((24h + 1ms, false), (24h, true), (1ms, true), (0ms, false))
   expect rivals_tonight(state, "ann", due_at - early).has("bo") == is_counted
+}
+
+test "a raid that gives up its turn on a clock that's far ahead is still due to the job at once" {
+  var state = State {}, due_at = Moment.epoch() + 3h
+  for name in ["ann", "bo", "cy"] { state.gardens.put(name, Garden(name, due_at)) }
+  for (id, raider) in [("1", "ann"), ("2", "cy")] {
+    _ = send(edit state, id, raider, "bo", snails_of(1), Moment.epoch(), due_at)
+  }
+
+  take_turn(edit state, "2", due_at + 365 * 24h)
+  expect state.raids.all_with_key(it => it.due.index, due_at + 1ms).keys() == ["2"]
+  expect state.first_in_line("bo") == "2"
 }
 
 test "lettuces that are planted after a raid is sent are safe from it" {

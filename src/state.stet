@@ -35,7 +35,7 @@ pub RaidIndexes is store.Indexes<Text, Raid> {
       @unsettled.add(raid.orders.raider)
       @unsettled.add(raid.orders.defender)
       @in_line.add((raid.orders.defender, raid.orders.due_at, id))
-      @due.add(raid.orders.due_at)
+      @due.add(raid.orders.due_at + raid.turns_given * 1ms)
     }
 
     if raid.orders.is_ranked {
