@@ -55,6 +55,9 @@ curl 127.0.0.1:8080/raids -H "$bo"
 
 The lists of gardens and raids take `limit`, and `from`, which is the last page's `next`. A refusal is
 `{"error": "no_path", "message": "…"}`. A write that repeats an `idempotency-key` happens once.
+But joining and logging in ignore that key, so each login gives a new token. If you miss the reply
+to a join, log in: joining again gets 409 `taken`, or makes a second account if the name is free
+again.
 
 If the server's clock was ahead and has been put right, nobody is shut out. A harvest that's more
 than 48 hours ahead counts as due, so tending gathers it, and the next is at the next nightfall. A

@@ -1,4 +1,5 @@
-// Changing a name. renaming.tests has what that does to raids and the league.
+// Joining, logging in and changing a name. renaming.tests has what a new name does to raids and the
+// league.
 import json
 import tasks
 import server/scenarios { TestClient, anonymous, as_user, day, start, wait }
@@ -225,5 +226,24 @@ test "a change of name that repeats an idempotency key happens once" {
     expect rename(repeater, "zoe").status() == 200 and rename(ann, "cy").status() == 200
     expect refusal_in(rename(repeater, "zoe")) == "409 already_done"
     expect listed_names(ann) == ["bo", "cy"]
+  })
+}
+
+test "joining and logging in ignore an idempotency key" {
+  from_monday_noon(() => {
+    (joiner, login) =
+      (anonymous().with_header("idempotency-key", "j"), "name=flo&password=flo+password")
+    expect joiner.post("/join", login, :form).status() == 201
+    expect refusal_in(joiner.post("/join", login, :form)) == "409 taken"
+
+    repeater = anonymous().with_header("idempotency-key", "k")
+    replies = List.filled_by(2, _ => repeater.post("/login", login, :form))
+    expect replies[0].text_at("token") != replies[1].text_at("token")
+    sessions = replies.map(reply => as_user("flo").with_login(reply))
+    for flo in sessions { expect flo.get("/garden").text_at("name") == "flo" }
+
+    expect rename(sessions[0], "zoe").status() == 200
+    expect joiner.post("/join", login, :form).status() == 201
+    expect listed_names(sessions[0]) == ["flo", "zoe"]
   })
 }
