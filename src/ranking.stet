@@ -59,6 +59,20 @@ fn ranked_nights(state: State, defender: Str, last_move: Moment) -> List<Moment>
     .through((defender, last_move + 48h))
     .keys()
 
+  prove every id in ids {
+    state.raids.row(id) is some(raid)
+      and raid.orders.is_ranked
+      and raid.orders.defender == defender
+      and last_move < raid.orders.due_at <= last_move + 48h
+  }
+
+  prove every id: Text, night: Moment {
+    if state.raids.rows_with(it => it.ranked_on, (defender, night)).get(id) is not none
+        and last_move < night <= last_move + 48h {
+      ids.has(id)
+    }
+  }
+
   prove every id: Text {
     if night_of(state, defender, last_move, id) is some(night) {
       state.raids.rows_with(it => it.ranked_on, (defender, night)).get(id) is not none
@@ -72,13 +86,6 @@ fn ranked_nights(state: State, defender: Str, last_move: Moment) -> List<Moment>
         and last_move < raid.orders.due_at <= last_move + 48h {
       ids.has(id)
     }
-  }
-
-  prove every id in ids {
-    state.raids.row(id) is some(raid)
-      and raid.orders.is_ranked
-      and raid.orders.defender == defender
-      and last_move < raid.orders.due_at <= last_move + 48h
   }
 
   nights =

@@ -4,7 +4,7 @@ import server/store
 import ./garden { Garden, lettuce_price, max_lettuces, starting_seeds }
 import ./layout { Layout, price_of_change }
 import ./night
-import ./raid { Raid }
+import ./raid { Orders, Raid }
 import ./ranking
 import ./standings { Row }
 import ./week { Week }
@@ -107,6 +107,21 @@ pub fn State.has_overdue_raid(self, player: Str, now: Moment) -> Bool {
   }
 
   @raids.all_with_key(it => it.unsettled, player).any(row => row.value().orders.due_at <= now)
+}
+
+// Returns whether another raid has the same raider, rival and night.
+fn State.has_twin(self, id: Str, orders: Orders) -> Bool {
+  claim result == any other: Text {
+    other != id
+      and @raids.row(other) is some(raid)
+      and raid.orders.raider == orders.raider
+      and raid.orders.defender == orders.defender
+      and raid.orders.due_at == orders.due_at
+  }
+
+  @raids
+    .all_with_key(it => it.sent_for, (orders.raider, orders.due_at))
+    .any(row => row.key() != id and row.value().orders.defender == orders.defender)
 }
 
 // Returns the raid that's next to happen on the player's bed. Raids go by their night, and then by
@@ -335,9 +350,7 @@ pub State is saved_state.Stored {
 
     one_each = raids.all_changes(before.raids, (id, old_raid, new_raid) => {
       (none, some(raid)) = (old_raid, new_raid) else return true
-      not raids
-        .all_with_key(it => it.sent_for, (raid.orders.raider, raid.orders.due_at))
-        .any(row => row.key() != id and row.value().orders.defender == raid.orders.defender)
+      not after.has_twin(id, raid.orders)
     })
 
     kept_one_each = tx.keeps_rule("a player raids a rival once a night", one_each)
@@ -491,16 +504,17 @@ pub State is saved_state.Stored {
   }
 }
 
-// Tests the old and the new garden of each player whose garden or raid has changed, unless they've
-// only just joined. So it also covers a player whom a report names, but who was never paid.
+// Tests the old and the new garden of each player whose garden or report has changed, unless
+// they've only just joined. So it also covers a player whom a report names, but who was never paid.
 inline fn for_each_player(
   before: State,
   after: State,
   rule: fn(Str, Garden, Garden) -> Bool,
 ) -> Bool {
   after.gardens.all_changes(before.gardens, (owner, _, _) => holds_for(before, after, owner, rule))
-    and after.raids.all_changes(before.raids, (_, _, raid) => {
+    and after.raids.all_changes(before.raids, (_, old_raid, raid) => {
       orders = raid?.orders else return false
+      if old_raid?.orders == some(orders) and old_raid?.outcome == raid?.outcome { return true }
       holds_for(before, after, orders.raider, rule)
         and holds_for(before, after, orders.defender, rule)
     })
