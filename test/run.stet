@@ -76,6 +76,7 @@ fn main() {
   raids = bo.get_json<Raids>("/raids").raids
   if raids.any(raid => raid.score?.arrivals != some(10)) { panic("a snail didn't arrive") }
   if raids.sum(raid => raid.score?.eaten else 0) != 5 { panic("5 lettuces weren't eaten") }
+  if raids.last()?.score?.eaten != some(5) { panic("the first raid to be sent didn't come first") }
   if bo.get_json<Garden>("/garden").lettuces != 7 { panic("7 lettuces aren't left") }
   _ = bo.get("/raids/{raids[0].id}/film")
 
