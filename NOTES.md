@@ -1,7 +1,9 @@
 # Notes
 
 ## Open questions
-None.
+- Should a ranked raid that was sent while the clock was far ahead stay ranked? It does, and happens
+  on its `due_at`. If its defender is away by then, that can be a third night on which they concede,
+  despite rule 12.
 
 ## Rules that must always hold
 1. No saved bed shuts the snails out, and no bed with a way to the lettuce is refused for lacking one.
@@ -29,7 +31,8 @@ None.
 14. No two players have the same name at once, and the name that I log in by is always the one on my
     garden.
 15. While the clock is right, nobody changes their name more than three times between nightfalls.
-16. Whatever the clock does, I can't send more than three raids for one nightfall, or two to one rival.
+16. Whatever the clock does, I can't send more than three raids for one nightfall, or two to one
+    rival.
 17. What a night's raids eat never depends on when the server stopped or started.
 
 ## Other rules
@@ -59,8 +62,8 @@ None.
 - A move at or after a raid's `due_at`, by its raider or its defender, comes after that raid. It's
   judged, priced and answered on what the raid left, and the raid no longer counts toward its
   sender's three. A move before `due_at` comes first.
-- While the server runs, a step back of its clock by up to a minute doesn't reopen a night that has
-  fallen, so a new raid may be due a night later.
+- If the clock is set back across nightfall by a minute or less, a new raid may still be due a night
+  later.
 - Nothing else waits for a raid, not even a change of name. So until it's settled, a look at a
   garden, or a third player's raid on it, shows the lettuces that it has yet to eat.
 - Snails eat the oldest lettuces first.

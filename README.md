@@ -150,6 +150,14 @@ Proved, for every input:
 - **Settling.** A raid is due within a day of being sent. It's settled at most once, and not before
   it's due. Its score follows from its replay. Each snail that arrived eats a lettuce, for as long as
   there's one that stood when the raid was sent, still stands, and is within the limit of 5.
+- **The order of raids.** A raid is settled only once each raid on its bed with an earlier `due_at`
+  has been, and each with the same `due_at` and an earlier `id`. That ids go in the order sent is only
+  tested.
+- **A night's raids.** Whatever the clock does, no raid is saved that would be your fourth with one
+  `due_at`, or your second on one rival. A well-formed raid on another player is refused by these
+  limits just when you have three that are due in the next 24 hours, or one on that rival.
+- **Harvests.** Tending gathers a seed from each lettuce, unless your next harvest is ahead by 48
+  hours or less. So just after you've tended, the next is never further off than that.
 - **Seeds and lettuces.** You lose just the lettuces that your reports show. Your seeds change by just
   what those reports give you, what you gather when a harvest is due, and the price of what you plant
   and lay out. Only you can change your layout or spend. What costs more than you have is refused, and
@@ -178,7 +186,8 @@ Proved, for every input:
   week stays final even if the clock is set back. Which week a moment is in, and who wins, is only
   tested.
 - **Names.** Only you can change your garden's name, and that changes nothing else in your garden or
-  anyone else's. That it takes your password is only tested.
+  anyone else's. Each change adds one to your count for a nightfall in the next 24 hours, and nothing
+  else alters a count. That it takes your password is only tested.
 - **Tables.** Rows are in order of `net` and then `scored`, with ties ranked as in 1, 1, 3, and `net`
   is `scored` less `conceded`. Two steps in working out the totals are proved too: adding up the
   points that a player scored, and the limit of 36 on what they concede in a night. That each row
@@ -186,6 +195,7 @@ Proved, for every input:
 
 Checked as the server runs, but not proved:
 - A raid has at most 12 points.
+- Your count of changes of name for one nightfall never passes three.
 - You log in by the name on your garden, and no two gardens have exactly the same name.
 
 Most of the proved rules about saved data are also checked on every change.
@@ -204,11 +214,14 @@ Only tested:
   compared with plain models.
 - That a week isn't shown as final while one of its raids, or a change of name, is still being saved.
   That holds so long as no save takes over 10 minutes.
+- That a change of name counts toward the very next nightfall, and that just the fourth and later
+  ones are refused, through restarts and on a clock that jumps.
+- That a night eats the same whether the server ran through it, missed it or crashed in it.
 - Which names are refused or taken, that passwords and tokens outlast a change of name, and that a
   player's row and rosettes follow them and not their old name.
 - That data from before names could change opens, and keeps its reports, tables and rosettes.
 - That a raid goes to the rival that you named, with the snails that your waves describe, and how a
   layout, a replay and a film are written out.
 - That fair requests are accepted, that a lettuce costs 4, that there's just one harvest between
-  nights, and the limits on ducks, waves and raids.
+  nights, and the limits on ducks and waves.
 - That four Roman snails get at least one through any bed, so that none is unbeatable.
