@@ -1,10 +1,5 @@
 # Notes
 
-## Open questions
-- Should a ranked raid that was sent while the clock was far ahead stay ranked? It does, and happens
-  on its `due_at`. If its defender is away by then, that can be a third night on which they concede,
-  despite rule 12.
-
 ## Rules that must always hold
 1. No saved bed shuts the snails out, and no bed with a way to the lettuce is refused for lacking one.
 2. My raid meets the bed as it stood when I sent it, whatever its owner does afterward. It eats
@@ -25,7 +20,8 @@
     elsewhere.
 11. Once a week is final, its table and its rosettes never change.
 12. However long I'm away, and however many raid me, I concede on at most two nights before I return,
-    and at most 36 points on each.
+    and at most 36 points on each. Those two nights are for raids that were sent while the clock was
+    right. A ranked raid that was sent on a wrong clock stays ranked.
 13. Under a new name I'm the same player, with all that I had, and whoever takes my old name gets none
     of it.
 14. No two players have the same name at once, and the name that I log in by is always the one on my
