@@ -247,3 +247,57 @@ test "joining and logging in ignore an idempotency key" {
     expect listed_names(sessions[0]) == ["flo", "zoe"]
   })
 }
+
+test "a token ends 30 days after its login, even if it's used every day" {
+  with_ann_and_bo((ann, _) => {
+    for _ in 0..29 {
+      wait(day)
+      expect tend(ann).status() == 200
+    }
+
+    wait(23h)
+    expect ann.get("/garden").status() == 200
+    wait(2h)
+    expect ann.get("/garden").status() == 401
+    expect stock(playing.log_in("ann")) == (12, 408)
+  })
+}
+
+test "a player keeps their last 20 tokens" {
+  with_ann_and_bo((ann, _) => {
+    var sessions: List<TestClient> = [ann]
+    for _ in 0..25 {
+      wait(1m)
+      sessions.push(playing.log_in("ann"))
+    }
+
+    expect sessions.map(it => it.get("/garden").status())
+      == List.filled(6, 401) + List.filled(20, 200)
+  })
+}
+
+test "a change of name has five tries at a password at once, five slow ones, and then 429" {
+  with_ann_and_bo((ann, bo) => {
+    guess = "name=cy&password=wrong"
+    for (least, most) in [(0s, 1s), (7s, 8s)] {
+      began = Clock.now()
+      for _ in 0..5 { expect bo.post("/name", guess, :form).status() == 403 }
+      expect least <= Clock.now() - began < most
+    }
+
+    expect bo.post("/name", guess, :form).status() == 429 and rename(bo, "cy").status() == 429
+    expect rename(ann, "di").status() == 200
+    wait(1m)
+    expect rename(bo, "cy").status() == 200
+  })
+}
+
+test "names that only look alike are different names" {
+  with_ann_and_bo((_, _) => {
+    statuses = ["Straße", "STRASSE", "b\u{43e}", "Émile", "émile"].map(name => {
+      anonymous().post("/join", "name={name.percent_encode()}&password=a+password", :form).status()
+    })
+
+    expect statuses == [201, 201, 201, 201, 409]
+  })
+}

@@ -308,3 +308,15 @@ test "a night at midnight on Monday is the first of its week" {
     expect rows_in(ann) == [(1, "bo", 1, 0, 1), (2, "ann", 0, 1, -1)]
   })
 }
+
+test "a week with no points still has winners" {
+  from_monday_noon(() => {
+    (ann, bo) = (sign_up("ann"), sign_up("bo"))
+    _ = tend(bo)
+    _ = send_raid(ann, "bo", `{"waves":[{"kind":"garden","count":1,"start":299}]}`)
+    wait(7 * day)
+    expect rows_in(ann, "/league/2027-01-04") == [(1, "ann", 0, 0, 0), (1, "bo", 0, 0, 0)]
+    expect rosettes_of([ann, bo]) == [1, 1]
+    expect stock(ann) == (12, 62) and stock(bo) == (12, 63)
+  })
+}

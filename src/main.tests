@@ -4,7 +4,7 @@ import server/access_test { Customer }
 import server/request_search
 import server/scenarios { TestClient, anonymous, day, kill, move_clock, start, wait }
 import server/two_worlds
-import ./playing { fortress, log_in, plan_json, raid_on, rename, sign_up }
+import ./playing { fortress, from_monday_noon, log_in, plan_json, raid_on, rename, sign_up }
 
 fn with_server(scenario: fn()) { scenarios.run(main, scenario) }
 
@@ -73,6 +73,24 @@ test "a rehearsal shows how your bed would fare, and costs nothing" with scenari
   })
 }
 
+test "a film starts with its first snail, and says whom the dawn caught" with scenarios {
+  from_monday_noon(() => {
+    waves =
+      `{"waves":[{"kind":"roman","count":1,"start":280},{"kind":"garden","count":2,"start":294}]}`
+    film = sign_up("ann").post("/garden/rehearsal/film", waves).body
+    lines = film.lines()
+    expect lines[2].words().filter(word => word != "tick") == ["280", "285", "290", "295"]
+    expect lines[6] == "r.........L  Gr........L  G~r.......L  2~~r......L"
+    expect lines[10..] == [
+      "",
+      "tick 300: the roman snail of tick 280 is caught by the dawn at x 3, y 3",
+      "tick 300: the garden snail of tick 294 is caught by the dawn at x 2, y 3",
+      "tick 300: the garden snail of tick 295 is caught by the dawn at x 2, y 3",
+      "0 of 3 reached the lettuce.",
+    ]
+  })
+}
+
 test "a player can scout every bed, but sees nobody's seeds" with scenarios {
   with_server(() => {
     (bo, ann) = (sign_up("bo"), sign_up("ann"))
@@ -87,6 +105,23 @@ test "a player can scout every bed, but sees nobody's seeds" with scenarios {
     rest = ann.get("/gardens?from={first.text_at("next")}")
     expect rest.body
       == `{"gardens":[{"name":"bo","lettuces":12,"resting":false,"rosettes":0}],"next":null}`
+  })
+}
+
+test "a page has 50 entries, unless its limit asks for 1 to 200" with scenarios {
+  from_monday_noon(() => {
+    (ann, _) = (sign_up("ann"), sign_up("bo"))
+    for number in 0..=48 { _ = sign_up("p{number.zero_pad(2)}") }
+    first = ann.get("/gardens")
+    expect first.int_at("gardens.size") == 50
+    rest = ann.get("/gardens?from={first.text_at("next")}")
+    expect rest.int_at("gardens.size") == 1 and rest.text_at("gardens.0.name") == "p48"
+    expect rest.json_at("next") == "null"
+
+    expect ann.get("/gardens?limit=200").int_at("gardens.size") == 51
+    for path in ["/gardens", "/raids"] {
+      for limit in [0, 201] { expect ann.get("{path}?limit={limit}").status() == 400 }
+    }
   })
 }
 

@@ -147,3 +147,25 @@ test "setting the clock back across nightfall brings no more raids for that nigh
     expect sent.status() == 201 and sent.text_at("raid.due_at") == "2027-01-06T03:00:00.000Z"
   })
 }
+
+test "a ranked raid that was sent on a wrong clock stays ranked, even as a third night conceded" {
+  from_monday_noon(() => {
+    (ann, bo) = (sign_up("ann"), sign_up("bo"))
+    restart_at("2027-01-08T12:00:00Z")
+    _ = tend(bo)
+    var raids: List<Text> = [send_raid(ann, "bo", bunch)]
+
+    restart_at("2027-01-04T13:00:00Z")
+    _ = tend(bo)
+    for _ in 0..3 {
+      raids.push(send_raid(ann, "bo", bunch))
+      wait(day)
+    }
+
+    wait(2 * day)
+    expect raids.map(raid => ann.get(raid).json_at("raid.ranked"))
+      == ["true", "true", "true", "false"]
+    expect rows_in(bo) == [(1, "ann", 36, 0, 36), (2, "bo", 0, 36, -36)]
+    expect bo.get("/garden").int_at("lettuces") == 7
+  })
+}
