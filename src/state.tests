@@ -1,24 +1,11 @@
-// These tests break each rule in `State.rules` on purpose. The routes never do, so nothing else
-// would notice if a rule were weakened or removed.
+import ./rules/breaking {
+  ann_and_bo, anns_orders, broken_by, dusk, edit_bo, first_week, is_allowed, next_monday, raid_sent,
+  rename_bo, rename_uncounted, settle,
+}
 import server/members
 import ./layout { Patrol }
 import ./raid { Names, Orders, Outcome }
-import ./raiding
 import ./renaming
-import ./snails { Basket, Wave }
-
-// Returns the name of the first rule that `player` would break with this edit, or "" if there's
-// none.
-fn broken_by(before: State, player: Str, make_edit: fn(edit State), at: Duration = 0s) -> Text {
-  var after = copy before, tx = saved_state.fake_tx(player, Moment.epoch() + at)
-  make_edit(edit after)
-  saved_state.run_rules(before, after, edit tx)
-  tx.broken_rule.map(rule => "{rule.text()}") else ""
-}
-
-fn is_allowed(before: State, player: Str, make_edit: fn(edit State), at: Duration = 0s) -> Bool {
-  broken_by(before, player, make_edit, at) == ""
-}
 
 test "a player can change only their own garden" {
   expect is_allowed(
@@ -28,25 +15,6 @@ test "a player can change only their own garden" {
   )
   expect broken_by(State {}, "bo", state => state.gardens.put("ann", Garden("ann", Moment.epoch())))
     == "only its owner can change a layout or spend seeds"
-}
-
-fn ann_and_bo() -> State {
-  var state = State {}
-  for name in ["ann", "bo"] { state.gardens.put(name, Garden(name, Moment.epoch())) }
-  state
-}
-
-fn anns_orders() -> Orders {
-  Orders {
-    raider: "ann",
-    defender: "bo",
-    sent_at: Moment.epoch(),
-    due_at: Moment.epoch() + 3h,
-    layout: Layout.bare(),
-    lettuces: 12,
-    basket: Basket([Wave { kind: :garden, count: 1, start: 0 }]),
-    names: Names { raider: "ann", defender: "bo" },
-  }
 }
 
 test "a raid keeps the bed as it stood when sent" {
@@ -120,8 +88,6 @@ test "a player sends three raids for a night, and one to each rival, even once t
   expect broken_by(before, "ann", state => state.raids.put("1", anns_raid_on(rival, due))) == broken
 }
 
-fn edit_bo(edit state: State, change: fn(edit Garden)) { _ = state.gardens.update("bo", change) }
-
 test "only its owner can change a layout or spend seeds" {
   rule = "only its owner can change a layout or spend seeds"
   guarded = Layout(Layout.bare().ground, [Patrol { from: 1, to: 2 }])
@@ -142,14 +108,6 @@ test "only its owner can change a layout or spend seeds" {
       edit_bo(edit state, bo => bo.lay_out(guarded) catch _ { panic("he can afford it") })
     })
   }
-}
-
-fn rename_uncounted(edit state: State) { edit_bo(edit state, bo => bo = bo.with_name("bob")) }
-
-// Renames Bo, in a change that's made `at` that time.
-fn rename_bo(edit state: State, at: Duration = 0s) {
-  rename_uncounted(edit state)
-  state.name_changes.put(("bo", Moment.epoch() + at + 1h), 1)
 }
 
 test "only its owner changes a garden's name" {
@@ -249,18 +207,6 @@ test "only its owner dates a garden's last move" {
   newcomer.come_back(Moment.epoch())
   expect broken_by(State {}, "di", state => state.gardens.put("di", newcomer)) == rule
 }
-
-const dusk = 3h
-
-// Ann's raid on Bo is waiting, and Cy has no part in it.
-fn raid_sent() -> State {
-  var state = ann_and_bo()
-  state.gardens.put("cy", Garden("cy", Moment.epoch()))
-  state.raids.put("1", Raid { orders: anns_orders() })
-  state
-}
-
-fn settle(edit state: State) { raiding.settle(edit state, "1", Moment.epoch() + dusk) }
 
 test "a raid happens once, and not before its night" {
   (sent, orders) = (raid_sent(), anns_orders())
@@ -481,9 +427,6 @@ test "a move comes after its player's overdue raids" {
   expect is_allowed(before, player, _ => {}, at)  // as when they log in
   expect is_allowed(before, "bo", state => rename_bo(edit state, at), at)
 }
-
-const first_week = Week.of(Moment.epoch())
-const next_monday = 4 * 24h
 
 fn ranked_raid() -> Raid { Raid { orders: Orders { ..anns_orders(), is_ranked: true } } }
 
