@@ -6,6 +6,8 @@ import ./layout { Layout, price_of_change }
 import ./night
 import ./raid { Orders, Raid }
 import ./ranking
+import ./rules/gardens as garden_rules
+import ./rules/names as name_rules
 import ./standings { Row }
 import ./week { Week }
 
@@ -204,71 +206,10 @@ pub State is saved_state.Stored {
 
   fn rules(before: State, after: State, edit tx: Tx) {
     // A new table won't compile until it's listed here.
-    State { gardens, raids, weeks, name_changes } = after
+    State { gardens, raids, weeks, name_changes: _ } = after
 
-    // A change that's made for nobody is a night's work, which may take lettuces and give seeds.
-    only_own = gardens.all_changes(before.gardens, (owner, old_garden, new_garden) => {
-      now = new_garden else return false
-      if owner == tx.user_id { return true }
-      was = old_garden else return false
-      tx.user_id == ""
-        and now.name == was.name
-        and now.layout == was.layout
-        and now.seeds >= was.seeds
-    })
-
-    kept_only_own = tx.keeps_rule("only its owner can change a layout or spend seeds", only_own)
-    proved require kept_only_own
-
-    only_name = gardens.all_changes(before.gardens, (_, old_garden, new_garden) => {
-      (some(was), some(now)) = (old_garden, new_garden) else return true
-      now.name == was.name or now == was.with_name(now.name)
-    })
-
-    kept_only_name = tx.keeps_rule("a change of name leaves the garden as it was", only_name)
-    proved require kept_only_name
-
-    // Until its week is closed, a table looks its players' names up each time that it's shown.
-    closes_first = gardens.all_changes(before.gardens, (_, old_garden, new_garden) => {
-      (some(was), some(now)) = (old_garden, new_garden) else return true
-      now.name == was.name or before.weeks_to_close(tx.now).all(week => after.is_closed(week))
-    })
-
-    kept_closes_first = tx.keeps_rule("a final table keeps its names", closes_first)
-    proved require kept_closes_first
-
-    // A count's type stops it at three, so this rule and the next limit a night's changes of name.
-    is_counted = gardens.all_changes(before.gardens, (owner, old_garden, new_garden) => {
-      (some(was), some(now)) = (old_garden, new_garden) else return true
-      is_uncounted = name_changes.all_changes(before.name_changes, (key, _, _) => key.0 != owner)
-      now.name == was.name or not is_uncounted
-    })
-
-    kept_is_counted = tx.keeps_rule("a change of name is counted", is_counted)
-    proved require kept_is_counted
-
-    counts_up = name_changes.all_changes(before.name_changes, ((player, tonight), was, now) => {
-      now == some((was else 0) + 1)
-        and tx.now < tonight <= tx.now + 24h
-        and gardens.get(player)?.name != before.gardens.get(player)?.name
-    })
-
-    kept_counts_up = tx.keeps_rule("only a change of name adds to tonight's count", counts_up)
-    proved require kept_counts_up
-
-    // Only a player's own change can alter either name. A proof can't see into the members.
-    if tx.members.get(tx.user_id) is some(member) {
-      is_one_name = gardens.read(tx.user_id, it => it.name == member.name) else false
-      tx.guard_rule("a player logs in by the name on their garden", is_one_name)
-    }
-
-    // Otherwise an old report could change.
-    same_legacy = gardens.all_changes(before.gardens, (_, old_garden, new_garden) => {
-      new_garden?.legacy_name == old_garden?.legacy_name
-    })
-
-    kept_same_legacy = tx.keeps_rule("a legacy name never changes hands", same_legacy)
-    proved require kept_same_legacy
+    garden_rules.enforce(before, after, edit tx)
+    name_rules.enforce(before, after, edit tx)
 
     // A Garden's own claim keeps its lettuces within 5 of `left_with`.
     stays_away = gardens.all_changes(before.gardens, (owner, old_garden, new_garden) => {
@@ -378,14 +319,6 @@ pub State is saved_state.Stored {
         }
       }
     }
-
-    starts_alike = gardens.all_changes(before.gardens, (_, old_garden, new_garden) => {
-      (none, some(now)) = (old_garden, new_garden) else return true
-      now.seeds == starting_seeds and now.lettuces == max_lettuces and now.layout == Layout.bare()
-    })
-
-    kept_starts_alike = tx.keeps_rule("every garden starts alike", starts_alike)
-    proved require kept_starts_alike
 
     // Only a player's own move can plant.
     none_vanish = for_each_player(before, after, (player, was, now) => {

@@ -2,20 +2,8 @@ import ./rules/breaking {
   ann_and_bo, anns_orders, broken_by, dusk, edit_bo, first_week, is_allowed, next_monday, raid_sent,
   rename_bo, rename_uncounted, settle,
 }
-import server/members
 import ./layout { Patrol }
 import ./raid { Names, Orders, Outcome }
-import ./renaming
-
-test "a player can change only their own garden" {
-  expect is_allowed(
-    State {},
-    "ann",
-    state => state.gardens.put("ann", Garden("ann", Moment.epoch())),
-  )
-  expect broken_by(State {}, "bo", state => state.gardens.put("ann", Garden("ann", Moment.epoch())))
-    == "only its owner can change a layout or spend seeds"
-}
 
 test "a raid keeps the bed as it stood when sent" {
   (before, orders) = (ann_and_bo(), anns_orders())
@@ -86,101 +74,6 @@ test "a player sends three raids for a night, and one to each rival, even once t
   }
 
   expect broken_by(before, "ann", state => state.raids.put("1", anns_raid_on(rival, due))) == broken
-}
-
-test "only its owner can change a layout or spend seeds" {
-  rule = "only its owner can change a layout or spend seeds"
-  guarded = Layout(Layout.bare().ground, [Patrol { from: 1, to: 2 }])
-  var before = ann_and_bo()
-  edit_bo(edit before, bo => bo.lay_out(guarded) catch _ { panic("he can afford it") })
-  for player in ["bo", "ann", ""] {
-    is_cleared = is_allowed(before, player, state => {
-      edit_bo(edit state, bo => bo.lay_out(Layout.bare()) catch _ { panic("it's free") })
-    })
-
-    expect is_cleared == (player == "bo")
-    expect broken_by(before, player, state => state.gardens.remove("bo")) == rule
-  }
-
-  // A fair price doesn't let anyone else buy for him.
-  for player in ["ann", ""] {
-    expect rule == broken_by(ann_and_bo(), player, state => {
-      edit_bo(edit state, bo => bo.lay_out(guarded) catch _ { panic("he can afford it") })
-    })
-  }
-}
-
-test "only its owner changes a garden's name" {
-  player = each("bo", "ann", "")
-  expect is_allowed(ann_and_bo(), player, state => rename_bo(edit state)) == (player == "bo")
-}
-
-test "a change of name leaves the garden as it was" {
-  expect "a change of name leaves the garden as it was" == broken_by(ann_and_bo(), "bo", state => {
-    rename_bo(edit state)
-    state.make_move("bo", Moment.epoch(), _ => {})
-  })
-}
-
-test "a final table keeps its names" {
-  var before = ann_and_bo()
-  before.open_week(first_week)
-  (at, broken) = each((next_monday - 1ms, ""), (next_monday, "a final table keeps its names"))
-  expect broken_by(before, "bo", state => rename_bo(edit state, at), at) == broken
-
-  now = Moment.epoch() + next_monday
-  expect is_allowed(before, "bo", at: next_monday, state => {
-    renaming.rename_garden(edit state, "bo", "bob", now, now + dusk) catch _ {
-      panic("it's his first")
-    }
-  })
-}
-
-test "a change of name is counted" {
-  rule = "a change of name is counted"
-  expect broken_by(ann_and_bo(), "bo", rename_uncounted) == rule
-  expect rule == broken_by(ann_and_bo(), "bo", state => {
-    rename_uncounted(edit state)
-    state.name_changes.put(("ann", Moment.epoch() + dusk), 1)
-  })
-}
-
-test "only a change of name adds to tonight's count" {
-  rule = "only a change of name adds to tonight's count"
-  var before = ann_and_bo()
-  tonight = ("bo", Moment.epoch() + dusk)
-  before.name_changes.put(tonight, 2)
-  (night, count, is_fair) =
-    each((dusk, 3, true), (dusk, 1, false), (24h, 1, true), (24h + 1ms, 1, false), (0s, 1, false))
-  broken = broken_by(before, "bo", state => {
-    rename_uncounted(edit state)
-    state.name_changes.put(("bo", Moment.epoch() + night), count)
-  })
-
-  expect broken == if is_fair { "" } else { rule }
-  expect broken_by(before, "bo", state => state.name_changes.put(tonight, 3)) == rule
-  expect broken_by(before, "bo", state => state.name_changes.remove(tonight)) == rule
-}
-
-test "a player logs in by the name on their garden" {
-  var tx = saved_state.fake_tx("", Moment.epoch()), after = State {}
-  id = members.add_account(edit tx, "bo", members.no_password(), database).id
-  saved_state.act_as(edit tx, id)
-  name = each("bo", "Bo", "bob")
-  after.gardens.put(id, Garden(name, Moment.epoch()))
-  saved_state.run_rules(State {}, after, edit tx)
-  expect tx.broken_rule.map(rule => "{rule.text()}")
-    == if name == "bo" { none } else { some("a player logs in by the name on their garden") }
-}
-
-test "a legacy name never changes hands" {
-  rule = "a legacy name never changes hands"
-  (legacy, newcomer) = (garden.legacy_garden("bo"), Garden("bo", Moment.epoch()))
-  expect broken_by(State {}, "bo", state => state.gardens.put("bo", legacy)) == rule
-
-  var before = State {}
-  before.gardens.put("bo", legacy)
-  expect broken_by(before, "bo", state => state.gardens.put("bo", newcomer)) == rule
 }
 
 test "only a player's own move ends their absence" {
@@ -363,21 +256,6 @@ test "a move pays for what it gets, and no seed comes from nowhere" {
       bo.earn(refund)
     }))
   }
-}
-
-test "every garden starts alike" {
-  var newcomer = Garden("di", Moment.epoch())
-  match each(0..3) {
-    0 => newcomer.earn(1)
-    1 => if newcomer.at_risk() >= 1 { newcomer.lose(1) }
-    else => {
-      newcomer.lay_out(Layout(newcomer.layout.ground, [Patrol { from: 1, to: 2 }]))
-      newcomer.earn(10)
-    }
-  }
-
-  expect broken_by(State {}, "di", state => state.gardens.put("di", newcomer))
-    == "every garden starts alike"
 }
 
 test "only its owner gathers a harvest, and not early" {
