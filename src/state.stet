@@ -8,6 +8,7 @@ import ./raid { Orders, Raid }
 import ./ranking
 import ./rules/gardens as garden_rules
 import ./rules/names as name_rules
+import ./rules/raids as raid_rules
 import ./standings { Row }
 import ./week { Week }
 
@@ -111,21 +112,6 @@ pub fn State.has_overdue_raid(self, player: Str, now: Moment) -> Bool {
   @raids.all_with_key(it => it.unsettled, player).any(row => row.value().orders.due_at <= now)
 }
 
-// Returns whether another raid has the same raider, rival and night.
-fn State.has_twin(self, id: Str, orders: Orders) -> Bool {
-  claim result == any other: Text {
-    other != id
-      and @raids.row(other) is some(raid)
-      and raid.orders.raider == orders.raider
-      and raid.orders.defender == orders.defender
-      and raid.orders.due_at == orders.due_at
-  }
-
-  @raids
-    .all_with_key(it => it.sent_for, (orders.raider, orders.due_at))
-    .any(row => row.key() != id and row.value().orders.defender == orders.defender)
-}
-
 // Returns the raid that's next to happen on the player's bed. Raids go by their night, and then by
 // id, which is the order that they were sent in even if the clock was set back.
 pub fn State.first_in_line(self, defender: Str) -> Text? {
@@ -210,6 +196,7 @@ pub State is saved_state.Stored {
 
     garden_rules.enforce(before, after, edit tx)
     name_rules.enforce(before, after, edit tx)
+    raid_rules.enforce(before, after, edit tx)
 
     // A Garden's own claim keeps its lettuces within 5 of `left_with`.
     stays_away = gardens.all_changes(before.gardens, (owner, old_garden, new_garden) => {
@@ -229,96 +216,6 @@ pub State is saved_state.Stored {
 
     kept_is_timed = tx.keeps_rule("only its owner dates a garden's last move", is_timed)
     proved require kept_is_timed
-
-    as_it_stood = raids.all_changes(before.raids, (_, old_raid, new_raid) => {
-      orders = new_raid?.orders else return false
-      if old_raid is some(sent) { return orders == sent.orders }
-      bed = before.gardens.get(orders.defender) else return false
-      orders.raider == tx.user_id
-        and orders.layout == bed.layout
-        and orders.lettuces == bed.lettuces
-        and orders.ever_eaten == bed.ever_eaten
-    })
-
-    kept_as_it_stood = tx.keeps_rule("a raid keeps the bed as it stood when sent", as_it_stood)
-    proved require kept_as_it_stood
-
-    is_named = raids.all_changes(before.raids, (_, old_raid, new_raid) => {
-      (none, some(raid)) = (old_raid, new_raid) else return true
-      names = raid.orders.names else return false
-      before.gardens.get(raid.orders.raider)?.name == some(names.raider)
-        and before.gardens.get(raid.orders.defender)?.name == some(names.defender)
-    })
-
-    kept_is_named = tx.keeps_rule("a raid is sent under its players' names", is_named)
-    proved require kept_is_named
-
-    happens_once = raids.all_changes(before.raids, (_, old_raid, new_raid) => {
-      raid = new_raid else return false
-      if old_raid?.outcome is not none { return raid.outcome == old_raid?.outcome }
-      raid.outcome is none or tx.now >= raid.orders.due_at
-    })
-
-    kept_happens_once = tx.keeps_rule("a raid happens once, and not before its night", happens_once)
-    proved require kept_happens_once
-
-    // Otherwise what a night eats could depend on which raid the server got to first.
-    in_order = raids.all_changes(before.raids, (id, old_raid, new_raid) => {
-      (none, some(raid)) = (old_raid?.outcome, new_raid) else return true
-      raid.outcome is none or before.first_in_line(raid.orders.defender) == some(id)
-    })
-
-    kept_in_order = tx.keeps_rule("a bed's raids happen in order", in_order)
-    proved require kept_in_order
-
-    // Otherwise a raid could be sent with its night already past, or never to come.
-    is_tonight = raids.all_changes(before.raids, (_, old_raid, new_raid) => {
-      (none, some(raid)) = (old_raid, new_raid) else return true
-      raid.orders.sent_at == tx.now and tx.now < raid.orders.due_at <= tx.now + 24h
-    })
-
-    kept_is_tonight = tx.keeps_rule("a new raid is due within a day", is_tonight)
-    proved require kept_is_tonight
-
-    // These two count settled raids too, and don't look at the clock.
-    three_a_night = raids.all_changes(before.raids, (_, old_raid, new_raid) => {
-      (none, some(raid)) = (old_raid, new_raid) else return true
-      raids.count_by(it => it.sent_for, (raid.orders.raider, raid.orders.due_at)) <= 3
-    })
-
-    kept_three_a_night = tx.keeps_rule("a player sends three raids for a night", three_a_night)
-    proved require kept_three_a_night
-
-    one_each = raids.all_changes(before.raids, (id, old_raid, new_raid) => {
-      (none, some(raid)) = (old_raid, new_raid) else return true
-      not after.has_twin(id, raid.orders)
-    })
-
-    kept_one_each = tx.keeps_rule("a player raids a rival once a night", one_each)
-    proved require kept_one_each
-
-    is_scored = raids.all_changes(before.raids, (_, _, new_raid) => {
-      (some(orders), some(outcome)) = (new_raid?.orders, new_raid?.outcome) else return true
-      arrivals = outcome.replay.arrivals()
-      outcome.eaten <= min(arrivals, orders.lettuces)
-        and outcome.raider_seeds == 2 + arrivals
-        and outcome.defender_seeds == 2 + outcome.replay.tracks.size - arrivals
-        and outcome.points == if orders.is_ranked { outcome.replay.places_arrived() } else { 0 }
-    })
-
-    kept_is_scored = tx.keeps_rule("a report's score follows from its replay", is_scored)
-    proved require kept_is_scored
-
-    // This one is only proved, since checking it would play each night twice.
-    if not tx.skips_proof {
-      proved require every id: Text {
-        if raids.row(id) is some(raid)
-            and raid.outcome is some(outcome)
-            and before.raids.row(id)?.outcome is none {
-          outcome.replay == night.play(raid.orders.layout, raid.orders.basket)
-        }
-      }
-    }
 
     // Only a player's own move can plant.
     none_vanish = for_each_player(before, after, (player, was, now) => {
