@@ -123,7 +123,7 @@ fn raids_tonight(state: State, raider: Str, now: Moment) -> Set<Text> {
   Set.of(ids)
 }
 
-// The limits on the next 24 hours keep each night in them to the rules in state.stet.
+// The limits on the next 24 hours keep each night in them to the rules in rules/raids.stet.
 proof fn night_has_room(state: State, raider: Str, rival: Str, now: Moment, due_at: Moment) {
   require not is_raiding(state, raider, rival, now), not has_sent_three(state, raider, now)
   claim if now < due_at <= now + 24h {

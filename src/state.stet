@@ -1,14 +1,16 @@
 // The stored data, and the rules that every change to it follows.
 import server/saved_state { Tx }
 import server/store
-import ./garden { Garden, lettuce_price, max_lettuces, starting_seeds }
+import ./garden { Garden }
 import ./night
-import ./raid { Orders, Raid }
+import ./raid { Raid }
 import ./ranking
 import ./rules/gardens as garden_rules
+import ./rules/moves as move_rules
 import ./rules/names as name_rules
 import ./rules/raids as raid_rules
 import ./rules/seeds as seed_rules
+import ./rules/weeks as week_rules
 import ./standings { Row }
 import ./week { Week }
 
@@ -190,97 +192,16 @@ pub State is saved_state.Stored {
     after.open_week(Week.of(tx.now))
   }
 
+  // A change that breaks several rules is logged under the first, which their tests rely on.
   fn rules(before: State, after: State, edit tx: Tx) {
     // A new table won't compile until it's listed here.
-    State { gardens, raids, weeks, name_changes: _ } = after
+    State { gardens: _, raids: _, weeks: _, name_changes: _ } = after
 
     garden_rules.enforce(before, after, edit tx)
     name_rules.enforce(before, after, edit tx)
     raid_rules.enforce(before, after, edit tx)
     seed_rules.enforce(before, after, edit tx)
-
-    // A Garden's own claim keeps its lettuces within 5 of `left_with`.
-    stays_away = gardens.all_changes(before.gardens, (owner, old_garden, new_garden) => {
-      if owner == tx.user_id { return true }
-      (some(was), some(now)) = (old_garden, new_garden) else return false
-      now.left_with == was.left_with and now.lettuces <= was.lettuces
-    })
-
-    kept_stays_away = tx.keeps_rule("only a player's own move ends their absence", stays_away)
-    proved require kept_stays_away
-
-    is_timed = gardens.all_changes(before.gardens, (owner, old_garden, new_garden) => {
-      now = new_garden else return false
-      was = old_garden else return now.last_move is none
-      now.last_move == was.last_move or (owner == tx.user_id and now.last_move == some(tx.now))
-    })
-
-    kept_is_timed = tx.keeps_rule("only its owner dates a garden's last move", is_timed)
-    proved require kept_is_timed
-
-    // A table is made from its week's ranked raids, and from names, which have a rule above.
-    stays_final = raids.all_changes(before.raids, (_, _, new_raid) => {
-      orders = new_raid?.orders else return false
-      not orders.is_ranked or not before.is_final(Week.of(orders.due_at), tx.now)
-    })
-
-    kept_stays_final = tx.keeps_rule("a final week's raids never change", stays_final)
-    proved require kept_stays_final
-
-    closes_once = weeks.all_changes(before.weeks, (week, old_status, new_status) => {
-      match (old_status, new_status) {
-        (_, none) => false
-        (some(:closed_with(_, _) | :legacy_closed(_)), _) => new_status == old_status
-        (_, some(:closed_with(_, _))) => before.is_final(week, tx.now)
-        (_, some(:legacy_closed(_))) => false
-        (_, some(:open(_))) => true
-      }
-    })
-
-    kept_closes_once = tx.keeps_rule("a week is closed once, when it's final", closes_once)
-    proved require kept_closes_once
-
-    // Otherwise its winners would never get their rosettes.
-    has_week = raids.all_changes(before.raids, (_, old_raid, new_raid) => {
-      (none, some(raid)) = (old_raid, new_raid) else return true
-      not raid.orders.is_ranked or weeks.has(Week.of(raid.orders.due_at))
-    })
-
-    kept_has_week = tx.keeps_rule("a ranked raid opens its week", has_week)
-    proved require kept_has_week
-
-    ranks_fairly = raids.all_changes(before.raids, (_, old_raid, new_raid) => {
-      (none, some(raid)) = (old_raid, new_raid) else return true
-      raid.orders.is_ranked == ranking.is_ranked(before, raid.orders.defender, raid.orders.due_at)
-    })
-
-    kept_ranks_fairly = tx.keeps_rule("a raid is ranked unless its defender rests", ranks_fairly)
-    proved require kept_ranks_fairly
-
-    // A player with an overdue raid may change no raid, and nothing in a garden but its name.
-    at_most_renames = gardens.all_changes(before.gardens, (_, old_garden, new_garden) => {
-      was = old_garden else return true
-      now = new_garden else return false
-      now == was.with_name(now.name)
-    })
-
-    night_first = tx.user_id == ""
-      or not before.has_overdue_raid(tx.user_id, tx.now)
-      or (at_most_renames and raids.all_changes(before.raids, (_, _, _) => false))
-
-    kept_night_first = tx.keeps_rule("a move comes after its player's overdue raids", night_first)
-    proved require kept_night_first
-
-    // An absence never ends while one of its nights has a raid left to settle.
-    if not tx.skips_proof {
-      proved require every id: Text {
-        if before.raids.row(id) is some(raid)
-            and raid.outcome is none
-            and raid.orders.due_at <= tx.now
-            and before.gardens.row(raid.orders.defender) is some(was) {
-          gardens.row(raid.orders.defender)?.left_with == some(was.left_with)
-        }
-      }
-    }
+    week_rules.enforce(before, after, edit tx)
+    move_rules.enforce(before, after, edit tx)
   }
 }
