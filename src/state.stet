@@ -197,10 +197,16 @@ pub State is saved_state.Stored {
     // A new table won't compile until it's listed here.
     State { gardens: _, raids: _, weeks: _, name_changes: _ } = after
 
+    // The rules are proved of each route and job that gets here. A function passes the `proved
+    // require` lines of those it calls on to its own callers only if it has one itself.
+    proved require true
+
     garden_rules.enforce(before, after, edit tx)
     name_rules.enforce(before, after, edit tx)
-    raid_rules.enforce(before, after, edit tx)
-    seed_rules.enforce(before, after, edit tx)
+    raid_rules.enforce_sending(before, after, edit tx)
+    raid_rules.enforce_settling(before, after, edit tx)
+    seed_rules.enforce_lettuces(before, after, edit tx)
+    seed_rules.enforce_seeds(before, after, edit tx)
     week_rules.enforce(before, after, edit tx)
     move_rules.enforce(before, after, edit tx)
   }

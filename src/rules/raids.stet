@@ -5,12 +5,7 @@ import /src/night
 import /src/raid { Orders }
 import /src/state { State }
 
-pub inline fn enforce(before: State, after: State, edit tx: Tx) {
-  enforce_sending(before, after, edit tx)
-  enforce_settling(before, after, edit tx)
-}
-
-inline fn enforce_sending(before: State, after: State, edit tx: Tx) {
+pub inline fn enforce_sending(before: State, after: State, edit tx: Tx) {
   as_it_stood = after.raids.all_changes(before.raids, (_, old_raid, new_raid) => {
     orders = new_raid?.orders else return false
     if old_raid is some(sent) { return orders == sent.orders }
@@ -76,7 +71,7 @@ fn has_twin(state: State, id: Str, orders: Orders) -> Bool {
     .any(row => row.key() != id and row.value().orders.defender == orders.defender)
 }
 
-inline fn enforce_settling(before: State, after: State, edit tx: Tx) {
+pub inline fn enforce_settling(before: State, after: State, edit tx: Tx) {
   happens_once = after.raids.all_changes(before.raids, (_, old_raid, new_raid) => {
     raid = new_raid else return false
     if old_raid?.outcome is not none { return raid.outcome == old_raid?.outcome }

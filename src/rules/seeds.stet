@@ -4,12 +4,7 @@ import /src/garden { Garden, lettuce_price }
 import /src/layout { price_of_change }
 import /src/state { State }
 
-pub inline fn enforce(before: State, after: State, edit tx: Tx) {
-  enforce_lettuces(before, after, edit tx)
-  enforce_seeds(before, after, edit tx)
-}
-
-inline fn enforce_lettuces(before: State, after: State, edit tx: Tx) {
+pub inline fn enforce_lettuces(before: State, after: State, edit tx: Tx) {
   // Only a player's own move can plant.
   none_vanish = for_each_player(before, after, (player, was, now) => {
     count = planted(before, after, player, was, now)
@@ -40,7 +35,7 @@ inline fn enforce_lettuces(before: State, after: State, edit tx: Tx) {
   proved require kept_spares_new
 }
 
-inline fn enforce_seeds(before: State, after: State, edit tx: Tx) {
+pub inline fn enforce_seeds(before: State, after: State, edit tx: Tx) {
   is_ripe = after.gardens.all_changes(before.gardens, (owner, old_garden, new_garden) => {
     (some(was), some(now)) = (old_garden, new_garden) else return true
     is_due = was.next_harvest <= tx.now or was.next_harvest > tx.now + 48h
