@@ -2,12 +2,11 @@
 import error
 import ./night
 import ./raid { Names, Orders, Outcome, Raid }
+import ./raid_limits
 import ./ranking
 import ./snails { Basket }
 import ./state { State }
 import ./week { Week }
-
-const raids_a_night = 3
 
 // Saves a raid on the defender's bed as it stands now.
 pub fn send(
@@ -30,23 +29,16 @@ pub fn send(
   // Whatever the clock has done, it's just the next 24 hours' raids that stand in a player's way.
   claim fails
     == (raider == defender
-      or is_raiding(old state, raider, defender, now)
-      or has_sent_three(old state, raider, now))
+      or raid_limits.is_raiding(old state, raider, defender, now)
+      or raid_limits.has_sent_three(old state, raider, now))
 
   if raider == defender {
     fail error.bad_request("you can't raid your own bed", code: "own_bed")
   }
 
-  rivals = rivals_tonight(state, raider, now)
-  if rivals.has(defender) {
-    fail error.conflict("your snails are already at that gate", code: "already_raiding")
-  }
+  raid_limits.check(state, raider, defender, now)
+  proof raid_limits.night_has_room(state, raider, defender, now, due_at)
 
-  if rivals.size >= raids_a_night {
-    fail error.conflict("you can send {raids_a_night} raids a night", code: "too_many_raids")
-  }
-
-  proof night_has_room(state, raider, defender, now, due_at)
   bed = state.garden_of(defender)
   orders = Orders {
     raider,
@@ -66,109 +58,6 @@ pub fn send(
   if raid.orders.is_ranked { state.open_week(Week.of(due_at)) }
   state.make_move(raider, now, _ => {})
   raid
-}
-
-// Returns the defender of each of tonight's raids.
-fn rivals_tonight(state: State, raider: Str, now: Moment) -> List<Text> {
-  claim every rival: Text { result.has(rival) == is_raiding(state, raider, rival, now) }
-  claim (result.size >= 3) == has_sent_three(state, raider, now)
-
-  ids = raids_tonight(state, raider, now).keys()
-  rivals = ids.map(
-    id => state.raids.read(id, it => it.orders.defender) else panic("the index just gave it")
-  )
-  prove every at, id in ids { rival_tonight(state, raider, now, id) == some(rivals[at]) }
-  prove if ids.size >= 3 {
-    are_three_tonight(state, raider, now, ids[0], ids[1], ids[2])
-  }
-
-  rivals
-}
-
-// Returns the raider's raids that are due in the next 24 hours. If the clock has been set back, one
-// of those may be settled already, and others may be due much later. It's a Set because a proof
-// doesn't know that the index gives each raid once.
-fn raids_tonight(state: State, raider: Str, now: Moment) -> Set<Text> {
-  claim every id: Text {
-    result.has(id) == (rival_tonight(state, raider, now, id) is not none)
-  }
-
-  ids = state.raids
-    .all_by(it => it.sent_for)
-    .after((raider, now))
-    .through((raider, now + 24h))
-    .keys()
-  prove every id in ids {
-    state.raids.row(id) is some(raid)
-      and raid.orders.raider == raider
-      and now < raid.orders.due_at <= now + 24h
-  }
-
-  prove every id: Text, night: Moment {
-    if state.raids.rows_with(it => it.sent_for, (raider, night)).get(id) is not none
-        and now < night <= now + 24h {
-      ids.has(id)
-    }
-  }
-
-  prove every id: Text {
-    if rival_tonight(state, raider, now, id) is not none { ids.has(id) }
-  } by {
-    if state.raids.row(id) is some(raid) {
-      prove state.raids.rows_with(it => it.sent_for, (raider, raid.orders.due_at)).get(id)
-        is not none
-    }
-  }
-
-  Set.of(ids)
-}
-
-// The limits on the next 24 hours keep each night in them to the rules in rules/raids.stet.
-proof fn night_has_room(state: State, raider: Str, rival: Str, now: Moment, due_at: Moment) {
-  require not is_raiding(state, raider, rival, now), not has_sent_three(state, raider, now)
-  claim if now < due_at <= now + 24h {
-    state.raids.rows_with(it => it.sent_for, (raider, due_at)).size() < 3
-  }
-
-  claim every id: Text {
-    if state.raids.row(id) is some(raid)
-        and raid.orders.raider == raider
-        and now < raid.orders.due_at <= now + 24h {
-      raid.orders.defender != rival
-    }
-  } by {
-    prove rival_tonight(state, raider, now, id) != some(rival)
-  }
-
-  ids = state.raids.rows_with(it => it.sent_for, (raider, due_at)).keys()
-  if now < due_at <= now + 24h and ids.size >= 3 {
-    prove are_three_tonight(state, raider, now, ids[0], ids[1], ids[2])
-  }
-}
-
-spec fn is_raiding(state: State, raider: Str, rival: Str, now: Moment) -> Bool {
-  any id: Text {
-    rival_tonight(state, raider, now, id) is some(raided) and raided == rival
-  }
-}
-
-spec fn has_sent_three(state: State, raider: Str, now: Moment) -> Bool {
-  any a: Text, b: Text, c: Text { are_three_tonight(state, raider, now, a, b, c) }
-}
-
-spec fn are_three_tonight(state: State, raider: Str, now: Moment, a: Str, b: Str, c: Str) -> Bool {
-  a != b
-    and a != c
-    and b != c
-    and rival_tonight(state, raider, now, a) is not none
-    and rival_tonight(state, raider, now, b) is not none
-    and rival_tonight(state, raider, now, c) is not none
-}
-
-// Returns the raid's defender, if it's the raider's and is due in the next 24 hours.
-spec fn rival_tonight(state: State, raider: Str, now: Moment, id: Str) -> Text? {
-  orders = try state.raids.row(id)?.orders
-  if orders.raider == raider and now < orders.due_at <= now + 24h { orders.defender } else { none }
 }
 
 // Settles whichever raid is first in line at this one's bed, since the job comes to due raids in no

@@ -258,15 +258,6 @@ test "the game agrees with a plain model" (moves: [Move; 40]) {
   }
 }
 
-// A scene can't time a call as closely as this.
-test "a raid counts toward its sender's limits from 24 hours before it's due" {
-  var state = State {}, due_at = Moment.epoch()
-  for name in ["ann", "bo"] { state.gardens.put(name, Garden(name, due_at)) }
-  _ = send(edit state, "1", "ann", "bo", snails_of(1), due_at - 1h, due_at)
-  (early, is_counted) = each((24h + 1ms, false), (24h, true), (1ms, true), (0ms, false))
-  expect rivals_tonight(state, "ann", due_at - early).has("bo") == is_counted
-}
-
 test "a raid that gives up its turn on a clock that's far ahead is still due to the job at once" {
   var state = State {}, due_at = Moment.epoch() + 3h
   for name in ["ann", "bo", "cy"] { state.gardens.put(name, Garden(name, due_at)) }

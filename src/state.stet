@@ -5,9 +5,7 @@ part tables/gardens, tables/raids, tables/weeks
 import server/saved_state { Tx }
 import server/store
 import ./garden { Garden }
-import ./night
 import ./raid { Raid }
-import ./ranking
 import ./rules/gardens as garden_rules
 import ./rules/moves as move_rules
 import ./rules/names as name_rules
