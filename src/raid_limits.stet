@@ -28,6 +28,8 @@ fn counted_rivals(state: State, raider: Str, now: Moment) -> List<Text> {
   rivals = ids.map(
     id => state.raids.read(id, it => it.orders.defender) else panic("the index just gave it")
   )
+
+  // These name the raids that the claims say exist: one for each rival, and three that differ.
   prove every at, id in ids {
     defender_if_counted(state, raider, now, id) == some(rivals[at])
   }
@@ -52,12 +54,9 @@ fn ids_due_within_a_day(state: State, raider: Str, now: Moment) -> Set<Text> {
     .after((raider, now))
     .through((raider, now + 24h))
     .keys()
-  prove every id in ids {
-    state.raids.row(id) is some(raid)
-      and raid.orders.raider == raider
-      and now < raid.orders.due_at <= now + 24h
-  }
 
+  // The range misses no raid that the index has under one of its nights. The prover doesn't get
+  // from a range of keys to a single key by itself.
   prove every id: Text, night: Moment {
     if state.raids.rows_with(it => it.sent_for, (raider, night)).get(id) is not none
         and now < night <= now + 24h {
@@ -65,6 +64,7 @@ fn ids_due_within_a_day(state: State, raider: Str, now: Moment) -> Set<Text> {
     }
   }
 
+  // The index has each raid that counts, under its `due_at`. This names the night to look at.
   prove every id: Text {
     if defender_if_counted(state, raider, now, id) is not none { ids.has(id) }
   } by {

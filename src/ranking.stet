@@ -59,6 +59,7 @@ fn ranked_nights(state: State, defender: Str, last_move: Moment) -> List<Moment>
     .through((defender, last_move + 48h))
     .keys()
 
+  // The range has no other raids. Without this, nothing ties a night that's read to `night_of`.
   prove every id in ids {
     state.raids.row(id) is some(raid)
       and raid.orders.is_ranked
@@ -66,6 +67,9 @@ fn ranked_nights(state: State, defender: Str, last_move: Moment) -> List<Moment>
       and last_move < raid.orders.due_at <= last_move + 48h
   }
 
+  // The next three steps show that it misses none. The prover can find that by itself today, but
+  // not once RaidIndexes has another index. First, the range has all that's under each of its
+  // nights.
   prove every id: Text, night: Moment {
     if state.raids.rows_with(it => it.ranked_on, (defender, night)).get(id) is not none
         and last_move < night <= last_move + 48h {
@@ -73,12 +77,14 @@ fn ranked_nights(state: State, defender: Str, last_move: Moment) -> List<Moment>
     }
   }
 
+  // Second, the index has each ranked raid under its own night.
   prove every id: Text {
     if night_of(state, defender, last_move, id) is some(night) {
       state.raids.rows_with(it => it.ranked_on, (defender, night)).get(id) is not none
     }
   }
 
+  // So the range has each ranked raid whose night is in it.
   prove every id: Text {
     if state.raids.row(id) is some(raid)
         and raid.orders.is_ranked
@@ -90,6 +96,8 @@ fn ranked_nights(state: State, defender: Str, last_move: Moment) -> List<Moment>
 
   nights =
     ids.map(id => state.raids.read(id, it => it.orders.due_at) else panic("the index just gave it"))
+
+  // This names the raid that each night came from, which the second claim says exists.
   prove every at, id in ids { night_of(state, defender, last_move, id) == some(nights[at]) }
   nights
 }

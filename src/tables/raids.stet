@@ -1,6 +1,9 @@
 // The indexes and the queries of the table of raids.
 part of state
 
+// The proofs of `raid_limits.ids_due_within_a_day` and `ranking.ranked_nights` read all of
+// `add_keys`, so each new index lengthens their search. After adding one, run
+// `stet prove --thorough`.
 pub data RaidIndexes {
   player: store.Index<Text>,
   sent_for: store.Index<(Text, Moment)>,       // by raider and night
