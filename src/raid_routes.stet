@@ -18,10 +18,13 @@ pub fn add_routes(edit router: http.Router<Text>) {
   router.read("GET /raids", list)
   router.read("GET /raids/:id", show)
   router.read("GET /raids/:id/film", show_film)
-  router.background(() => jobs.when_due(database, state => state.raids.times(it => it.due), settle))
+  router.background(
+    () => jobs.when_due(database, state => state.raids.times(it => it.due), take_turn)
+  )
 }
 
-fn settle(edit state: State, edit tx: Tx, id: Str) { raiding.take_turn(edit state, id, tx.now) }
+// The job has come to this raid. The one that's settled may be an earlier raid on the same bed.
+fn take_turn(edit state: State, edit tx: Tx, id: Str) { raiding.take_turn(edit state, id, tx.now) }
 
 data NewRaid is Json { rival: Text, waves: List<Wave> }
 

@@ -61,8 +61,8 @@ pub fn send(
 }
 
 // Settles whichever raid is first in line at this one's bed, since the job comes to due raids in no
-// fixed order. If that's another, this one gets a new time in the job's index, to have another
-// turn. That time goes by `due_at`, since `now` may be from a clock that's far ahead.
+// fixed order. If that's another, this one counts the turn that it gave up, and RaidIndexes brings
+// the job back to it.
 pub fn take_turn(edit state: State, id: Str, now: Moment) {
   var raid = state.raids.get(id) else panic("a raid is never removed")
   if raid.outcome is not none or now < raid.orders.due_at { return }

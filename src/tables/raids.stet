@@ -24,6 +24,10 @@ pub RaidIndexes is store.Indexes<Text, Raid> {
       @unsettled.add(raid.orders.raider)
       @unsettled.add(raid.orders.defender)
       @in_line.add((raid.orders.defender, raid.orders.due_at, id))
+
+      // The job saves a step only if it takes its row out of this index or gives it another time.
+      // So each turn that a raid gives to an earlier one moves it on by a millisecond, which leaves
+      // it due at once. That goes by `due_at`, since the clock may be far ahead.
       @due.add(raid.orders.due_at + raid.turns_given * 1ms)
     }
 
