@@ -264,8 +264,7 @@ test "setting the clock back doesn't reopen a final week, even an empty one" {
 }
 
 test "a raid that's still being saved as its week ends doesn't change a final table" {
-  from_monday_noon(() => {
-    start(["NIGHTFALL=23:59:59"])
+  from_monday_noon(settings: ["NIGHTFALL=23:59:59"], () => {
     (ann, bo) = (sign_up("ann"), sign_up("bo"))
     set_clock("2027-01-10T23:59:00Z")
     _ = tend(bo)
@@ -288,8 +287,7 @@ test "a raid that's still being saved as its week ends doesn't change a final ta
 }
 
 test "a week whose last night is its last minute is still final as it ends" {
-  from_monday_noon(() => {
-    start(["NIGHTFALL=23:59"])
+  from_monday_noon(settings: ["NIGHTFALL=23:59"], () => {
     (ann, bo) = raid_on_saturday()
     wait(day)
     set_clock("2027-01-11T00:00:00Z")
@@ -298,8 +296,7 @@ test "a week whose last night is its last minute is still final as it ends" {
 }
 
 test "a night at midnight on Monday is the first of its week" {
-  from_monday_noon(() => {
-    start(["NIGHTFALL=00:00"])
+  from_monday_noon(settings: ["NIGHTFALL=00:00"], () => {
     (ann, bo) = raid_on_saturday()
     wait(day)
     _ = send_raid(bo, "ann", wave_of(1))

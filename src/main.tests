@@ -4,12 +4,14 @@ import server/access_test { Customer }
 import server/request_search
 import server/scenarios { TestClient, anonymous, day, kill, move_clock, start, wait }
 import server/two_worlds
-import ./playing { fortress, from_monday_noon, log_in, plan_json, raid_on, rename, sign_up }
+import ./playing {
+  fortress, from_monday_noon, log_in, monday_noon, plan_json, raid_on, rename, set_clock, sign_up,
+}
 
-fn with_server(scenario: fn()) { scenarios.run(main, scenario) }
+with scenarios
 
-test "a new player has a full bed and some seeds, even after a crash" with scenarios {
-  with_server(() => {
+test "a new player has a full bed and some seeds, even after a crash" {
+  from_monday_noon(() => {
     ann = sign_up("ann")
     kill()
     start([])
@@ -20,8 +22,8 @@ test "a new player has a full bed and some seeds, even after a crash" with scena
   })
 }
 
-test "a layout is saved and paid for once" with scenarios {
-  with_server(() => {
+test "a layout is saved and paid for once" {
+  from_monday_noon(() => {
     ann = sign_up("ann")
     for _ in 0..2 {
       expect ann.put("/garden/layout", fortress()).int_at("seeds") == 22
@@ -31,8 +33,8 @@ test "a layout is saved and paid for once" with scenarios {
   })
 }
 
-test "a layout that's refused changes nothing" with scenarios {
-  with_server(() => {
+test "a layout that's refused changes nothing" {
+  from_monday_noon(() => {
     ann = sign_up("ann")
     before = ann.put("/garden/layout", fortress()).body
     walled = ann.put("/garden/layout", plan_json("...##......", "G..#=.....L"))
@@ -44,8 +46,8 @@ test "a layout that's refused changes nothing" with scenarios {
   })
 }
 
-test "two layouts that are sent at once can't spend the same seeds" with scenarios {
-  with_server(() => {
+test "two layouts that are sent at once can't spend the same seeds" {
+  from_monday_noon(() => {
     ann = sign_up("ann")
     plans = [fortress(), plan_json(".##........", "G====.....L", ducks: 3)]
     statuses = simulate(only: [], () => {
@@ -57,8 +59,8 @@ test "two layouts that are sent at once can't spend the same seeds" with scenari
   })
 }
 
-test "a rehearsal shows how your bed would fare, and costs nothing" with scenarios {
-  with_server(() => {
+test "a rehearsal shows how your bed would fare, and costs nothing" {
+  from_monday_noon(() => {
     ann = sign_up("ann")
     waves = `{"waves":[{"kind":"garden","count":2,"start":0,"gap":30}]}`
     expect ann.post("/garden/rehearsal", waves).int_at("arrivals") == 2
@@ -73,7 +75,7 @@ test "a rehearsal shows how your bed would fare, and costs nothing" with scenari
   })
 }
 
-test "a film starts with its first snail, and says whom the dawn caught" with scenarios {
+test "a film starts with its first snail, and says whom the dawn caught" {
   from_monday_noon(() => {
     waves =
       `{"waves":[{"kind":"roman","count":1,"start":280},{"kind":"garden","count":2,"start":294}]}`
@@ -91,8 +93,8 @@ test "a film starts with its first snail, and says whom the dawn caught" with sc
   })
 }
 
-test "a player can scout every bed, but sees nobody's seeds" with scenarios {
-  with_server(() => {
+test "a player can scout every bed, but sees nobody's seeds" {
+  from_monday_noon(() => {
     (bo, ann) = (sign_up("bo"), sign_up("ann"))
     expect bo.put("/garden/layout", fortress()).status() == 200
     expect ann.get("/gardens/bo").body
@@ -108,7 +110,7 @@ test "a player can scout every bed, but sees nobody's seeds" with scenarios {
   })
 }
 
-test "a page has 50 entries, unless its limit asks for 1 to 200" with scenarios {
+test "a page has 50 entries, unless its limit asks for 1 to 200" {
   from_monday_noon(() => {
     (ann, _) = (sign_up("ann"), sign_up("bo"))
     for number in 0..=48 { _ = sign_up("p{number.zero_pad(2)}") }
@@ -125,8 +127,8 @@ test "a page has 50 entries, unless its limit asks for 1 to 200" with scenarios 
   })
 }
 
-test "tending gathers a seed from each lettuce, once a day" with scenarios {
-  with_server(() => {
+test "tending gathers a seed from each lettuce, once a day" {
+  from_monday_noon(() => {
     (ann, bo) = (sign_up("ann"), sign_up("bo"))
     expect bo.post("/garden/tend", "").int_at("seeds") == 60
     expect ann.post("/raids", raid_on("bo")).status() == 201
@@ -141,8 +143,8 @@ test "tending gathers a seed from each lettuce, once a day" with scenarios {
   })
 }
 
-test "two requests at once gather one harvest" with scenarios {
-  with_server(() => {
+test "two requests at once gather one harvest" {
+  from_monday_noon(() => {
     ann = sign_up("ann")
     move_clock(day)
     _ = simulate(only: [], () => tasks.map_index(2, _ => ann.post("/garden/tend", "")))
@@ -150,8 +152,8 @@ test "two requests at once gather one harvest" with scenarios {
   })
 }
 
-test "eaten lettuces can be replanted for seeds" with scenarios {
-  with_server(() => {
+test "eaten lettuces can be replanted for seeds" {
+  from_monday_noon(() => {
     (ann, bo) = (sign_up("ann"), sign_up("bo"))
     expect ann.post("/raids", raid_on("bo")).status() == 201
     expect bo.put("/garden/layout", plan_json(".##........", "G====.....L", 3)).int_at("seeds") == 6
@@ -167,10 +169,18 @@ test "eaten lettuces can be replanted for seeds" with scenarios {
 // `two_worlds` tries each number of every reply in each input. A rehearsal answers with new numbers
 // every time, so it never finishes with those two routes, which read only the caller's own layout.
 fn without_rehearsals(scenario: fn()) {
-  scenarios.run(() => {
-    serve_game_routes() catch _ { return 1 }
-    0
-  }, scenario)
+  scenarios.run(
+    () => {
+      serve_game_routes() catch _ { return 1 }
+      0
+    },
+    autostart: false,
+    () => {
+      set_clock(monday_noon)
+      start([])
+      scenario()
+    },
+  )
 }
 
 fn serve_game_routes() {
@@ -197,7 +207,7 @@ fn after_a_night() -> (TestClient, TestClient) {
   expect ann.post("/garden/tend", "").status() == 200
   expect cy.post("/raids", raid_on("ann")).status() == 201
   expect bo.post("/raids", raid_on("cy")).status() == 201
-  wait(18h)
+  wait(15h)
   (ann, cy)
 }
 
@@ -209,7 +219,7 @@ fn make_moves(player: TestClient) {
 }
 
 // Each of these plays a scene with and without a secret, and has Cy try every route in both.
-test "a third player can't tell that a raid was sent" with scenarios {
+test "a third player can't tell that a raid was sent" {
   set_time_limit(2m)
   two_worlds.run(without_rehearsals, worlds => {
     (ann, cy) = after_a_night()
@@ -223,8 +233,7 @@ test "a third player can't tell that a raid was sent" with scenarios {
 }
 
 // Everyone may see the lettuces that are left and the league, so both raids eat 5 and score 12.
-test "a third player learns nothing of a night but the lettuce count and the totals"
-    with scenarios {
+test "a third player learns nothing of a night but the lettuce count and the totals" {
   set_time_limit(2m)
   two_worlds.run(without_rehearsals, worlds => {
     (ann, cy) = after_a_night()
@@ -242,8 +251,7 @@ test "a third player learns nothing of a night but the lettuce count and the tot
   })
 }
 
-test "a rival can't tell by daylight that a player has come back and gathered seeds"
-    with scenarios {
+test "a rival can't tell by daylight that a player has come back and gathered seeds" {
   set_time_limit(2m)
   two_worlds.run(without_rehearsals, worlds => {
     (ann, cy) = after_a_night()
@@ -277,9 +285,9 @@ fn set_up_customer(name: Str) -> Customer {
   Customer { people: [owner], leavers: [(spare, spare.new_request("POST", "/logout", ""))] }
 }
 
-test "each route keeps players apart" with scenarios {
+test "each route keeps players apart" {
   set_time_limit(5m)
-  access_test.run(with_server, set_up_customer, [
+  access_test.run(from_monday_noon, set_up_customer, [
     :shared("/gardens/*"),                  // Anyone may scout any bed,
     :shared_input("POST /raids", "rival"),  // and raid it.
     :shared("/league/*"),
@@ -287,7 +295,7 @@ test "each route keeps players apart" with scenarios {
 }
 
 // This fails if a generated request breaks a rule in rules/, causes a panic or gets a 500.
-test "no sequence of requests breaks a rule" (seed: request_search.Seed) with scenarios {
+test "no sequence of requests breaks a rule" (seed: request_search.Seed) {
   set_time_limit(5m)
-  request_search.run(with_server, seed, set_up_customer)
+  request_search.run(from_monday_noon, seed, set_up_customer)
 }

@@ -4,9 +4,9 @@ import tasks
 import server/scenarios {
   Call, Reply, TestClient, checkpoint, day, kill, set_disk_fault, start, wait,
 }
-import ./main
 import ./playing {
-  bunch, fortress, log_in, plan_json, raid_on, send_once_up, send_raid, sign_up, stock, tend,
+  bunch, fortress, from_monday_noon, log_in, plan_json, raid_on, send_once_up, send_raid, sign_up,
+  stock, tend,
 }
 
 with scenarios
@@ -42,7 +42,7 @@ fn raided_twice() -> (TestClient, Text) {
 }
 
 test "a night that the server missed counts toward the absence in which it fell" {
-  scenarios.run(main.main, () => {
+  from_monday_noon(() => {
     (bo, raid) = raided_twice()
     expect garden_in(after_a_missed_night(bo.new_request("POST", "/garden/tend", ""))) == (7, 5, 71)
     expect bo.get(raid).json_at("raid.score")
@@ -53,7 +53,7 @@ test "a night that the server missed counts toward the absence in which it fell"
 }
 
 test "so does a night on which the disk was full" {
-  scenarios.run(main.main, () => {
+  from_monday_noon(() => {
     (bo, _) = raided_twice()
     wait(until_nightfall() - 1s)
     set_disk_fault(:full)
@@ -74,7 +74,7 @@ test "so does a night on which the disk was full" {
 }
 
 test "a move comes first until a raid is due, and second from that moment on" {
-  scenarios.run(main.main, () => {
+  from_monday_noon(() => {
     (ann, bo) = (sign_up("ann"), sign_up("bo"))
     raid = send_raid(ann, "bo", bunch)
     wait(until_nightfall() - 1ms)
@@ -94,7 +94,7 @@ test "a move comes first until a raid is due, and second from that moment on" {
 }
 
 test "there's room to plant where last night's raid has eaten" {
-  scenarios.run(main.main, () => {
+  from_monday_noon(() => {
     (ann, bo) = (sign_up("ann"), sign_up("bo"))
     _ = send_raid(ann, "bo", bunch)
     planted = after_a_missed_night(bo.new_request("POST", "/garden/plant", `{"count":5}`))
@@ -103,7 +103,7 @@ test "there's room to plant where last night's raid has eaten" {
 }
 
 test "last night's raids don't count toward tonight's three" {
-  scenarios.run(main.main, () => {
+  from_monday_noon(() => {
     ann = sign_up("ann")
     for rival in ["bo", "cy", "di"] {
       _ = sign_up(rival)
@@ -154,7 +154,7 @@ test "players who move the moment that night falls fare just as those who give i
   turns: [Turn; 8],
 ) {
   set_time_limit(120s)
-  scenarios.run(main.main, () => {
+  from_monday_noon(() => {
     (prompt, patient) = (Circle("prompt"), Circle("patient"))
     for turn in turns {
       // The server takes up to 2 s to notice that its clock has moved.
@@ -168,7 +168,7 @@ test "players who move the moment that night falls fare just as those who give i
 }
 
 test "while a raid can't be saved, its players' moves get 503 and the rest is answered as usual" {
-  scenarios.run(main.main, () => {
+  from_monday_noon(() => {
     (bo, raid) = raided_twice()
     (ann, cy) = (log_in("ann"), sign_up("cy"))
     repeater = ann.with_header("idempotency-key", "k")
@@ -207,7 +207,7 @@ test "while a raid can't be saved, its players' moves get 503 and the rest is an
 // `simulate` runs this many times, with a crash, a power loss or a bad disk at each step in turn.
 test "whatever fails as both players move at nightfall, the night comes first" {
   set_time_limit(120s)
-  scenarios.run(main.main, () => {
+  from_monday_noon(() => {
     (bo, raid) = raided_twice()
     ann = log_in("ann").with_header("idempotency-key", "k")
     wait(until_nightfall())

@@ -1,17 +1,18 @@
 import tasks
 import server/scenarios { TestClient, day, kill, start, wait }
-import ./main
-import ./playing { fortress, full_basket, log_in, plan_json, raid_on, send_raid, sign_up, stock }
+import ./playing {
+  fortress, from_monday_noon, full_basket, log_in, plan_json, raid_on, send_raid, sign_up, stock,
+}
 
 with scenarios
 
 test "a raid waits for the night, and only its two players can see it" {
-  scenarios.run(main.main, () => {
+  from_monday_noon(() => {
     (ann, bo, cy) = (sign_up("ann"), sign_up("bo"), sign_up("cy"))
     expect bo.put("/garden/layout", fortress()).status() == 200
     sent = ann.post("/raids", raid_on("bo"))
     expect sent.status() == 201 and sent.json_at("bed.layout") == fortress()
-    expect sent.text_at("raid.due_at") == "2027-03-02T03:00:00.000Z"
+    expect sent.text_at("raid.due_at") == "2027-01-05T03:00:00.000Z"
 
     id = sent.text_at("raid.id")
     for player in [ann, bo] {
@@ -25,14 +26,14 @@ test "a raid waits for the night, and only its two players can see it" {
 }
 
 test "NIGHTFALL sets the time of the raids" {
-  scenarios.run(main.main, settings: ["NIGHTFALL=21:30"], () => {
+  from_monday_noon(settings: ["NIGHTFALL=21:30"], () => {
     (ann, _) = (sign_up("ann"), sign_up("bo"))
-    expect ann.post("/raids", raid_on("bo")).text_at("raid.due_at") == "2027-03-01T21:30:00.000Z"
+    expect ann.post("/raids", raid_on("bo")).text_at("raid.due_at") == "2027-01-04T21:30:00.000Z"
   })
 }
 
 test "a raid needs a rival" {
-  scenarios.run(main.main, () => {
+  from_monday_noon(() => {
     ann = sign_up("ann")
     expect ann.post("/raids", raid_on("ann")).text_at("error") == "own_bed"
     expect ann.post("/raids", raid_on("nobody")).status() == 404
@@ -41,7 +42,7 @@ test "a raid needs a rival" {
 }
 
 test "even at once, a player sends only three raids a night, and one to each rival" {
-  scenarios.run(main.main, () => {
+  from_monday_noon(() => {
     ann = sign_up("ann")
     rivals = ["bo", "bo", "cy", "di", "ed"]
     for name in rivals[1..] { _ = sign_up(name) }
@@ -54,7 +55,7 @@ test "even at once, a player sends only three raids a night, and one to each riv
 }
 
 test "the list has all of a player's raids, newest first, and no cursor leads to anyone else's" {
-  scenarios.run(main.main, () => {
+  from_monday_noon(() => {
     (ann, bo, cy) = (sign_up("ann"), sign_up("bo"), sign_up("cy"))
     first = send_raid(ann, "bo")
     settled = send_raid(bo, "cy")
@@ -83,10 +84,10 @@ fn raids_listed(player: TestClient) -> List<Text> {
 }
 
 test "overnight both players get the same replay, the lettuce count and their seeds" {
-  scenarios.run(main.main, () => {
+  from_monday_noon(() => {
     (ann, bo) = (sign_up("ann"), sign_up("bo"))
     raid = send_raid(ann, "bo")
-    wait(17h + 50m)
+    wait(14h + 50m)
     expect ann.get(raid).json_at("replay") == "null" and stock(bo) == (12, 60)
     expect ann.get("{raid}/film").text_at("error") == "not_yet"
 
@@ -102,7 +103,7 @@ test "overnight both players get the same replay, the lettuce count and their se
 
 // The access test can't judge these three routes, since their replies have nobody's name in them.
 test "a finished film is only for its two players, and a rehearsal is only of your own bed" {
-  scenarios.run(main.main, () => {
+  from_monday_noon(() => {
     (ann, bo, cy) = (sign_up("ann"), sign_up("bo"), sign_up("cy"))
     rehearsals = ["/garden/rehearsal", "/garden/rehearsal/film"]
     on_bare_bed = rehearsals.map(path => cy.post(path, full_basket).body)
@@ -120,7 +121,7 @@ test "a finished film is only for its two players, and a rehearsal is only of yo
 }
 
 test "a raid meets the bed as it stood, whether it's been fortified or cleared since" {
-  scenarios.run(main.main, () => {
+  from_monday_noon(() => {
     (ann, bo, cy) = (sign_up("ann"), sign_up("bo"), sign_up("cy"))
     on_bare_bed = send_raid(ann, "bo")
     expect bo.put("/garden/layout", fortress()).status() == 200
@@ -136,7 +137,7 @@ test "a raid meets the bed as it stood, whether it's been fortified or cleared s
 }
 
 test "an absent player loses five lettuces at most, until a move of their own" {
-  scenarios.run(main.main, () => {
+  from_monday_noon(() => {
     (ann, bo, cy) = (sign_up("ann"), sign_up("bo"), sign_up("cy"))
     for _ in 0..3 {
       for raider in [ann, cy] { _ = send_raid(raider, "bo") }
@@ -158,7 +159,7 @@ test "an absent player loses five lettuces at most, until a move of their own" {
 }
 
 test "two raids on a thin bed share what stood, and leave what was planted after they were sent" {
-  scenarios.run(main.main, () => {
+  from_monday_noon(() => {
     (ann, bo, cy) = (sign_up("ann"), sign_up("bo"), sign_up("cy"))
     for left in [7, 2] {
       _ = send_raid(ann, "bo")
@@ -204,14 +205,14 @@ fn hang_around(name: Str, rival: Str, raid: Str) {
 }
 
 test "logging in or out, looking, a refused move and a repeated request don't end an absence" {
-  scenarios.run(main.main, () => {
+  from_monday_noon(() => {
     (ann, bo) = (sign_up("ann"), sign_up("bo"))
     bare = plan_json("...........", "G.........L")
     expect bo.put("/garden/layout", plan_json(".......##..", "G......=..L", 3)).status() == 200
     repeater = bo.with_header("idempotency-key", "k")
     expect repeater.put("/garden/layout", bare).int_at("seeds") == 15
     raid = send_raid(ann, "bo")
-    wait(18h)
+    wait(15h)
     expect stock(bo) == (7, 17)
 
     hang_around("bo", "ann", raid)
@@ -226,7 +227,7 @@ test "logging in or out, looking, a refused move and a repeated request don't en
 }
 
 test "a night that the server missed is played when it starts" {
-  scenarios.run(main.main, () => {
+  from_monday_noon(() => {
     (ann, bo) = (sign_up("ann"), sign_up("bo"))
     _ = send_raid(ann, "bo")
     kill()
@@ -240,7 +241,7 @@ test "a night that the server missed is played when it starts" {
 // `simulate` runs this many times, with a crash, a power loss or a bad disk at each step in turn.
 test "whatever fails overnight, each raid is paid once" {
   set_time_limit(120s)
-  scenarios.run(main.main, settings: ["NIGHTFALL=09:01"], () => {
+  from_monday_noon(settings: ["NIGHTFALL=12:01"], () => {
     (ann, bo, cy) = (sign_up("ann"), sign_up("bo"), sign_up("cy"))
     for raider in [ann, cy] { _ = send_raid(raider, "bo") }
     wait(57s)
@@ -252,8 +253,9 @@ test "whatever fails overnight, each raid is paid once" {
 }
 
 test "whatever fails, a raid that was acknowledged is kept, and a retry doesn't send it twice" {
-  scenarios.run(main.main, () => {
+  from_monday_noon(() => {
     (ann, bo) = (sign_up("ann").with_header("idempotency-key", "k"), sign_up("bo"))
+    wait(1s)  // Straight after the sign-ups, the simulation finds fewer steps to fail at.
     first = simulate(() => ann.post("/raids", raid_on("bo")))
     if first.end is :status(201) { expect bo.get("/raids").contains(first.text_at("raid.id")) }
     expect ann.post("/raids", raid_on("bo")).status() == 201

@@ -1,7 +1,8 @@
 // A report shows a raid as it was sent and as it ended, whatever its players do afterward.
 import server/scenarios { TestClient, day, start, wait }
-import ./main
-import ./playing { bunch, fortress, plan_json, raid_on, send_raid, sign_up, stock }
+import ./playing {
+  bunch, fortress, from_monday_noon, plan_json, raid_on, send_raid, sign_up, stock,
+}
 
 with scenarios
 
@@ -16,7 +17,7 @@ fn raid_then_edging() -> (TestClient, TestClient, Text) {
 }
 
 test "a report and its film show the bed as it stood when the raid was sent" {
-  scenarios.run(main.main, () => {
+  from_monday_noon(() => {
     (ann, bo, raid) = raid_then_edging()
     as_sent = "\{\"lettuces\":12,\"layout\":{bare()}}"
     for player in [ann, bo] { expect player.get(raid).json_at("bed") == as_sent }
@@ -31,7 +32,7 @@ test "a report and its film show the bed as it stood when the raid was sent" {
 }
 
 test "a report and both lists say who raided whom, and what was left that morning" {
-  scenarios.run(main.main, () => {
+  from_monday_noon(() => {
     (ann, bo, raid) = raid_then_edging()
     wait(day)
     expect bo.post("/garden/plant", `{"count":3}`).status() == 200 and stock(bo) == (10, 49)
@@ -47,7 +48,7 @@ test "a report and both lists say who raided whom, and what was left that mornin
 }
 
 test "a report has the raid's own times, basket and steps" {
-  scenarios.run(main.main, () => {
+  from_monday_noon(() => {
     (ann, _) = (sign_up("ann"), sign_up("bo"))
     waves =
       `{"waves":[{"kind":"grove","count":1,"start":7},{"kind":"roman","count":1,"start":290}]}`
@@ -55,8 +56,8 @@ test "a report has the raid's own times, basket and steps" {
     wait(day)
 
     report = ann.get(raid)
-    expect report.text_at("raid.sent_at").starts_with("2027-03-01T09:00:")
-    expect report.text_at("raid.due_at") == "2027-03-02T03:00:00.000Z"
+    expect report.text_at("raid.sent_at").starts_with("2027-01-04T12:00:")
+    expect report.text_at("raid.due_at") == "2027-01-05T03:00:00.000Z"
     expect report.json_at("basket") == `[{"kind":"grove","start":7},{"kind":"roman","start":290}]`
     expect report.json_at("replay") == ann.post("/garden/rehearsal", waves).body
     expect report.int_at("replay.arrivals") == 1
@@ -76,7 +77,7 @@ fn shown_to(player: TestClient, raid: Str) -> List<Text> {
 }
 
 test "a finished report never changes" {
-  scenarios.run(main.main, () => {
+  from_monday_noon(() => {
     (ann, bo, raid) = raid_then_edging()
     wait(day)
     at_first = shown_to(ann, raid)
