@@ -4,7 +4,7 @@ import json
 import tasks
 import server/scenarios { TestClient, anonymous, as_user, day, start, wait }
 import ./playing {
-  from_monday_noon, garden_field, log_in_as, plan_json, raid_on, readme_layout, refusal_in, rename,
+  bare_bed, from_monday_noon, garden_field, log_in_as, raid_on, readme_layout, refusal_in, rename,
   rows_in, set_clock, sign_up, stock, tend, wave_of,
 }
 
@@ -77,7 +77,7 @@ test "whoever takes an old name starts afresh" {
     expect zoe.put("/garden/layout", readme_layout).status() == 200
     expect rename(zoe, "zoe").status() == 200
     newcomer = sign_up("ann").get("/garden")
-    expect newcomer.json_at("layout") == plan_json("...........", "G.........L")
+    expect newcomer.json_at("layout") == bare_bed()
     expect newcomer.int_at("seeds") == 60
     expect zoe.get("/garden").json_at("layout") == readme_layout and stock(zoe) == (12, 29)
     expect refusal_in(rename(zoe, "ann")) == "409 taken"

@@ -2,8 +2,8 @@ import sim
 import tasks
 import server/scenarios { TestClient, anonymous, day, hour, kill, set_disk_fault, start, wait }
 import ./playing {
-  bunch, from_monday_noon, log_in, raid_on, readme_layout, rosettes_of, rows_in, send_once_up,
-  send_raid, set_clock, sign_up, stock, tend, wave_of,
+  from_monday_noon, log_in, raid_on, readme_layout, rosettes_of, rows_in, send_once_up, send_raid,
+  set_clock, sign_up, stock, tend, wave_of,
 }
 
 with scenarios
@@ -36,7 +36,7 @@ test "every player is shown the same table, in which a stopped snail counts" {
 test "a friendly eats and pays, but isn't in the table" {
   from_monday_noon(() => {
     (ann, bo, cy) = (sign_up("ann"), sign_up("bo"), sign_up("cy"))
-    friendly = send_raid(ann, "bo", bunch)
+    friendly = send_raid(ann, "bo", wave_of(12))
     wait(hour)
     _ = tend(bo)
     _ = send_raid(cy, "bo", wave_of(2))
@@ -56,15 +56,15 @@ test "an absent player concedes on two nights, even if they look at the league" 
     set_clock("2027-01-05T03:00:00Z")
     _ = tend(bo)
     wait(9h)
-    first = send_raid(ann, "bo", bunch)
+    first = send_raid(ann, "bo", wave_of(12))
     wait(day)
-    second = send_raid(ann, "bo", bunch)
+    second = send_raid(ann, "bo", wave_of(12))
     wait(day)
 
     looker = log_in("bo")
     expect looker.get("/league").status() == 200
     expect looker.post("/garden/plant", `{"count":6}`).text_at("error") == "no_room"
-    third = send_raid(ann, "bo", bunch)
+    third = send_raid(ann, "bo", wave_of(12))
     wait(day)
 
     expect [first, second, third].map(raid => ann.get(raid).int_at("raid.score.points"))
@@ -117,7 +117,7 @@ test "a raid belongs to the week in which it's due" {
     (ann, bo) = (sign_up("ann"), sign_up("bo"))
     set_clock("2027-01-10T12:00:00Z")
     _ = tend(bo)
-    _ = send_raid(ann, "bo", bunch)
+    _ = send_raid(ann, "bo", wave_of(12))
     for step in [13h, 11h] {
       wait(step)
       expect ann.get("/league/2027-01-04").body == `{"week":"2027-01-04","final":true,"table":[]}`
@@ -184,7 +184,7 @@ fn raid_on_saturday() -> (TestClient, TestClient) {
   set_clock("2027-01-09T12:00:00Z")
   (ann, bo) = (sign_up("ann"), sign_up("bo"))
   _ = tend(bo)
-  _ = send_raid(ann, "bo", bunch)
+  _ = send_raid(ann, "bo", wave_of(12))
   (ann, bo)
 }
 
@@ -256,7 +256,7 @@ test "setting the clock back doesn't reopen a final week, even an empty one" {
 
     set_clock(back_to)
     expect tend(ann).json_at("resting") == "true"
-    expect bo.post("/raids", raid_on("ann", bunch)).json_at("raid.ranked") == "false"
+    expect bo.post("/raids", raid_on("ann", wave_of(12))).json_at("raid.ranked") == "false"
     wait(day)
     expect ann.get("/league").body == was and rosettes_of([ann, bo]) == [1, 0]
     expect ann.get("/league/2027-01-11").json_at("final") == "true"
@@ -271,7 +271,7 @@ test "a raid that's still being saved as its week ends doesn't change a final ta
     set_clock("2027-01-10T23:59:58Z")
     set_disk_fault(:slow(each(3s, 20s)))
     (sent, seen) = tasks.all(
-      () => ann.post("/raids", raid_on("bo", bunch)),
+      () => ann.post("/raids", raid_on("bo", wave_of(12))),
       () => {
         _ = tasks.sleep(2500ms)
         bo.get("/league/2027-01-04").body
@@ -310,7 +310,7 @@ test "a week with no points still has winners" {
   from_monday_noon(() => {
     (ann, bo) = (sign_up("ann"), sign_up("bo"))
     _ = tend(bo)
-    _ = send_raid(ann, "bo", `{"waves":[{"kind":"garden","count":1,"start":299}]}`)
+    _ = send_raid(ann, "bo", wave_of(1, start: 299))
     wait(7 * day)
     expect rows_in(ann, "/league/2027-01-04") == [(1, "ann", 0, 0, 0), (1, "bo", 0, 0, 0)]
     expect rosettes_of([ann, bo]) == [1, 1]

@@ -5,7 +5,8 @@ import server/request_search
 import server/scenarios { TestClient, anonymous, day, kill, move_clock, start, wait }
 import server/two_worlds
 import ./playing {
-  fortress, from_monday_noon, log_in, monday_noon, plan_json, raid_on, rename, set_clock, sign_up,
+  fortress, from_monday_noon, log_in, monday_noon, plan_json, raid_on, rehearsal_of, rename,
+  set_clock, sign_up, wave_of,
 }
 
 with scenarios
@@ -62,7 +63,7 @@ test "two layouts that are sent at once can't spend the same seeds" {
 test "a rehearsal shows how your bed would fare, and costs nothing" {
   from_monday_noon(() => {
     ann = sign_up("ann")
-    waves = `{"waves":[{"kind":"garden","count":2,"start":0,"gap":30}]}`
+    waves = rehearsal_of(wave_of(2, gap: 30))
     expect ann.post("/garden/rehearsal", waves).int_at("arrivals") == 2
 
     before = ann.put("/garden/layout", fortress()).body
@@ -70,15 +71,14 @@ test "a rehearsal shows how your bed would fare, and costs nothing" {
     expect replay.int_at("arrivals") == 0 and replay.text_at("snails.0.fate") == "stung"
     expect replay.json_at("snails.0.steps.3") == `{"tick":15,"x":3,"y":3}`
     expect ann.post("/garden/rehearsal/film", waves).contains("0 of 2 reached the lettuce")
-    expect ann.post("/garden/rehearsal", `{"waves":[]}`).text_at("error") == "bad_waves"
+    expect ann.post("/garden/rehearsal", rehearsal_of([])).text_at("error") == "bad_waves"
     expect ann.get("/garden").body == before
   })
 }
 
 test "a film starts with its first snail, and says whom the dawn caught" {
   from_monday_noon(() => {
-    waves =
-      `{"waves":[{"kind":"roman","count":1,"start":280},{"kind":"garden","count":2,"start":294}]}`
+    waves = rehearsal_of(wave_of(1, "roman", start: 280) + wave_of(2, start: 294))
     film = sign_up("ann").post("/garden/rehearsal/film", waves).body
     lines = film.lines()
     expect lines[2].words().filter(word => word != "tick") == ["280", "285", "290", "295"]
@@ -237,7 +237,7 @@ test "a third player learns nothing of a night but the lettuce count and the tot
   set_time_limit(2m)
   two_worlds.run(without_rehearsals, worlds => {
     (ann, cy) = after_a_night()
-    groves = `{"rival":"bo","waves":[{"kind":"grove","count":6,"start":0}]}`
+    groves = raid_on("bo", wave_of(6, "grove"))
     _ = worlds.secretly_either(
       owner: ann,
       outsiders: [cy],
@@ -267,7 +267,7 @@ fn set_up_customer(name: Str) -> Customer {
   (friend, _) = (sign_up("{name}x"), sign_up("{name}y"))
   expect friend.post("/raids", raid_on(name)).status() == 201
   for (rival, kind) in [("{name}x", "grove"), ("{name}y", "roman")] {
-    raid = raid_on(rival).replace("garden", kind).replace("12", "1")
+    raid = raid_on(rival, wave_of(1, kind, gap: 20))
     expect owner.post("/raids", raid).status() == 201
   }
 
@@ -275,7 +275,7 @@ fn set_up_customer(name: Str) -> Customer {
   expect owner.post("/garden/plant", `{"count":1}`).status() == 200
   expect owner.put("/garden/layout", fortress()).status() == 200
   for kind in ["garden", "grove", "roman"] {
-    waves = `{"waves":[{"kind":"KIND","count":1,"start":0}]}`.replace("KIND", kind)
+    waves = rehearsal_of(wave_of(1, kind))
     expect owner.post("/garden/rehearsal", waves).status() == 200
     expect owner.post("/garden/rehearsal/film", waves).status() == 200
   }

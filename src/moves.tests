@@ -5,8 +5,8 @@ import server/scenarios {
   Call, Reply, TestClient, checkpoint, day, kill, set_disk_fault, start, wait,
 }
 import ./playing {
-  bunch, fortress, from_monday_noon, log_in, plan_json, raid_on, send_once_up, send_raid, sign_up,
-  stock, tend,
+  bare_bed, fortress, from_monday_noon, log_in, raid_on, rehearsal_of, send_once_up, send_raid,
+  sign_up, stock, tend, wave_of,
 }
 
 with scenarios
@@ -35,10 +35,10 @@ fn garden_in(reply: Reply) -> (Int, Int, Int) {
 // Returns Bo, who has lost all that he can while he's away, and a second raid that's waiting.
 fn raided_twice() -> (TestClient, Text) {
   (ann, bo) = (sign_up("ann"), sign_up("bo"))
-  _ = send_raid(ann, "bo", bunch)
+  _ = send_raid(ann, "bo", wave_of(12))
   wait(day)
   expect stock(bo) == (7, 62)
-  (bo, send_raid(ann, "bo", bunch))
+  (bo, send_raid(ann, "bo", wave_of(12)))
 }
 
 test "a night that the server missed counts toward the absence in which it fell" {
@@ -76,7 +76,7 @@ test "so does a night on which the disk was full" {
 test "a move comes first until a raid is due, and second from that moment on" {
   from_monday_noon(() => {
     (ann, bo) = (sign_up("ann"), sign_up("bo"))
-    raid = send_raid(ann, "bo", bunch)
+    raid = send_raid(ann, "bo", wave_of(12))
     wait(until_nightfall() - 1ms)
 
     // A call lets some time pass before it returns, so these three can't be made in turn.
@@ -96,7 +96,7 @@ test "a move comes first until a raid is due, and second from that moment on" {
 test "there's room to plant where last night's raid has eaten" {
   from_monday_noon(() => {
     (ann, bo) = (sign_up("ann"), sign_up("bo"))
-    _ = send_raid(ann, "bo", bunch)
+    _ = send_raid(ann, "bo", wave_of(12))
     planted = after_a_missed_night(bo.new_request("POST", "/garden/plant", `{"count":5}`))
     expect garden_in(planted) == (12, 5, 42)
   })
@@ -107,10 +107,10 @@ test "last night's raids don't count toward tonight's three" {
     ann = sign_up("ann")
     for rival in ["bo", "cy", "di"] {
       _ = sign_up(rival)
-      _ = send_raid(ann, rival, bunch)
+      _ = send_raid(ann, rival, wave_of(12))
     }
 
-    sent = after_a_missed_night(ann.new_request("POST", "/raids", raid_on("bo", bunch)))
+    sent = after_a_missed_night(ann.new_request("POST", "/raids", raid_on("bo", wave_of(12))))
     expect sent.status() == 201 and sent.int_at("bed.lettuces") == 7
     expect stock(ann) == (12, 102)
   })
@@ -127,7 +127,7 @@ data Circle { name: Text, players: List<TestClient> }
 // Each of them starts with a raid on the next.
 fn Circle.new(name: Str) -> Circle {
   players = List.filled_by(3, seat => sign_up("{name}{seat}"))
-  for seat, player in players { _ = send_raid(player, "{name}{(seat + 1) % 3}", bunch) }
+  for seat, player in players { _ = send_raid(player, "{name}{(seat + 1) % 3}", wave_of(12)) }
   Circle { name, players }
 }
 
@@ -138,8 +138,8 @@ fn Circle.play(self, turn: Turn) -> Text {
     :tend => tend(player)
     :plant(count) => player.post("/garden/plant", "\{\"count\":{count}}")
     :lay_out(true) => player.put("/garden/layout", fortress())
-    :lay_out(false) => player.put("/garden/layout", plan_json("...........", "G.........L"))
-    :raid(rival) => player.post("/raids", raid_on("{@name}{rival}", bunch))
+    :lay_out(false) => player.put("/garden/layout", bare_bed())
+    :raid(rival) => player.post("/raids", raid_on("{@name}{rival}", wave_of(12)))
   }
 
   expect reply.status() < 500
@@ -192,7 +192,7 @@ test "while a raid can't be saved, its players' moves get 503 and the rest is an
 
     since = checkpoint()
     expect bo.get("/garden").body == before and bo.get(raid).status() == 200
-    expect bo.post("/garden/rehearsal", bunch).status() == 200
+    expect bo.post("/garden/rehearsal", rehearsal_of(wave_of(12))).status() == 200
     expect tend(repeater).body == first.body
     expect cy.post("/garden/plant", `{"count":1}`).text_at("error") == "no_room"
     expect checkpoint().at - since.at < 1000

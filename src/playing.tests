@@ -42,26 +42,37 @@ pub fn plan_json(row: Str, middle: Str, ducks: Int = 0) -> Text {
   })
 }
 
+pub fn bare_bed(ducks: Int = 0) -> Text { plan_json("...........", "G.........L", ducks) }
+
 // This costs 38 seeds. The only way in is over two copper strips and past two ducks.
 pub fn fortress() -> Text { plan_json("...##......", "G..==.....L", ducks: 2) }
 
-// All twelve cross a bare bed by dawn.
-pub const full_basket = `{"waves":[{"kind":"garden","count":12,"start":0,"gap":20}]}`
+// This isn't snails.Wave, so that the tests spell out what a client sends.
+pub data SentWave is json.Json { kind: Text, count: Int, start: Int, gap: Int? }
 
-// So do these, one close behind another.
-pub const bunch = `{"waves":[{"kind":"garden","count":12,"start":0}]}`
-
-// One wave from tick 0.
-pub fn wave_of(count: Int, kind: Str = "garden") -> Text {
-  "\{\"waves\":[\{\"kind\":\"{kind}\",\"count\":{count},\"start\":0}]}"
+// Returns a list of one wave. Add lists together for more. With no `gap`, the snails are a tick
+// apart.
+pub fn wave_of(
+  count: Int,
+  kind: Str = "garden",
+  start: Int = 0,
+  gap: Int? = none,
+) -> List<SentWave> {
+  [SentWave { kind, count, start, gap }]
 }
 
-pub fn raid_on(rival: Str, waves: Str = full_basket) -> Text {
-  "\{\"rival\":\"{rival}\",{waves[1..]}"
+// These set off 20 ticks apart, where those of `wave_of(12)` are close behind one another. Either
+// way, all twelve cross a bare bed by dawn.
+pub const twelve_spaced_out = wave_of(12, gap: 20)
+
+pub fn rehearsal_of(waves: [SentWave]) -> Text { json.object().put("waves", waves).finish() }
+
+pub fn raid_on(rival: Str, waves: [SentWave] = twelve_spaced_out) -> Text {
+  json.object().put("rival", rival).put("waves", waves).finish()
 }
 
 // Returns the path of the raid's report.
-pub fn send_raid(raider: TestClient, rival: Str, waves: Str = full_basket) -> Text {
+pub fn send_raid(raider: TestClient, rival: Str, waves: [SentWave] = twelve_spaced_out) -> Text {
   "/raids/{raider.post("/raids", raid_on(rival, waves)).text_at("raid.id")}"
 }
 

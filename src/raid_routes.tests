@@ -1,7 +1,8 @@
 import tasks
 import server/scenarios { TestClient, day, kill, start, wait }
 import ./playing {
-  fortress, from_monday_noon, full_basket, log_in, plan_json, raid_on, send_raid, sign_up, stock,
+  bare_bed, fortress, from_monday_noon, log_in, plan_json, raid_on, rehearsal_of, send_raid,
+  sign_up, stock, twelve_spaced_out,
 }
 
 with scenarios
@@ -106,16 +107,18 @@ test "a finished film is only for its two players, and a rehearsal is only of yo
   from_monday_noon(() => {
     (ann, bo, cy) = (sign_up("ann"), sign_up("bo"), sign_up("cy"))
     rehearsals = ["/garden/rehearsal", "/garden/rehearsal/film"]
-    on_bare_bed = rehearsals.map(path => cy.post(path, full_basket).body)
+    on_bare_bed = rehearsals.map(path => cy.post(path, rehearsal_of(twelve_spaced_out)).body)
     expect bo.put("/garden/layout", fortress()).status() == 200
     film = "{send_raid(ann, "bo")}/film"
     wait(day)
 
     expect [ann, bo, cy].map(player => player.get(film).status()) == [200, 200, 404]
-    expect bo.post("/garden/rehearsal/film", full_basket).body == ann.get(film).body
-    expect bo.post("/garden/rehearsal", full_basket).int_at("arrivals") == 0
+    expect bo.post("/garden/rehearsal/film", rehearsal_of(twelve_spaced_out)).body
+      == ann.get(film).body
+    expect bo.post("/garden/rehearsal", rehearsal_of(twelve_spaced_out)).int_at("arrivals") == 0
     for player in [ann, cy] {
-      expect rehearsals.map(path => player.post(path, full_basket).body) == on_bare_bed
+      expect rehearsals.map(path => player.post(path, rehearsal_of(twelve_spaced_out)).body)
+        == on_bare_bed
     }
   })
 }
@@ -126,8 +129,8 @@ test "a raid meets the bed as it stood, whether it's been fortified or cleared s
     on_bare_bed = send_raid(ann, "bo")
     expect bo.put("/garden/layout", fortress()).status() == 200
     on_fortress = send_raid(cy, "bo")
-    expect bo.put("/garden/layout", plan_json("...........", "G.........L")).status() == 200
-    expect bo.put("/garden/layout", plan_json("...........", "G.........L", 1)).status() == 200
+    expect bo.put("/garden/layout", bare_bed()).status() == 200
+    expect bo.put("/garden/layout", bare_bed(ducks: 1)).status() == 200
 
     wait(day)
     expect ann.get(on_bare_bed).int_at("raid.score.arrivals") == 12
@@ -151,7 +154,7 @@ test "an absent player loses five lettuces at most, until a move of their own" {
     wait(day)
     expect stock(bo).0 == 2
 
-    expect bo.put("/garden/layout", plan_json("...........", "G.........L")).int_at("at_risk") == 2
+    expect bo.put("/garden/layout", bare_bed()).int_at("at_risk") == 2
     raid = send_raid(ann, "bo")
     wait(day)
     expect stock(bo).0 == 0 and ann.get(raid).int_at("raid.score.eaten") == 2
@@ -185,7 +188,7 @@ fn hang_around(name: Str, rival: Str, raid: Str) {
   }
 
   for path in ["/garden/rehearsal", "/garden/rehearsal/film"] {
-    expect player.post(path, full_basket).status() == 200
+    expect player.post(path, rehearsal_of(twelve_spaced_out)).status() == 200
   }
 
   refusals = [
@@ -195,7 +198,7 @@ fn hang_around(name: Str, rival: Str, raid: Str) {
     player.post("/garden/plant", `{"count":5}`),
     player.post("/raids", raid_on(name)),
     player.post("/raids", raid_on("nobody")),
-    player.post("/raids", `{"rival":"ann","waves":[]}`),
+    player.post("/raids", raid_on("ann", [])),
   ]
 
   expect refusals.map(reply => reply.text_at("error"))
@@ -207,16 +210,15 @@ fn hang_around(name: Str, rival: Str, raid: Str) {
 test "logging in or out, looking, a refused move and a repeated request don't end an absence" {
   from_monday_noon(() => {
     (ann, bo) = (sign_up("ann"), sign_up("bo"))
-    bare = plan_json("...........", "G.........L")
     expect bo.put("/garden/layout", plan_json(".......##..", "G......=..L", 3)).status() == 200
     repeater = bo.with_header("idempotency-key", "k")
-    expect repeater.put("/garden/layout", bare).int_at("seeds") == 15
+    expect repeater.put("/garden/layout", bare_bed()).int_at("seeds") == 15
     raid = send_raid(ann, "bo")
     wait(15h)
     expect stock(bo) == (7, 17)
 
     hang_around("bo", "ann", raid)
-    expect repeater.put("/garden/layout", bare).status() == 200
+    expect repeater.put("/garden/layout", bare_bed()).status() == 200
     kill()
     start([])
     expect bo.get("/garden").int_at("at_risk") == 0

@@ -1,29 +1,27 @@
 // A report shows a raid as it was sent and as it ended, whatever its players do afterward.
 import server/scenarios { TestClient, day, start, wait }
 import ./playing {
-  bunch, fortress, from_monday_noon, plan_json, raid_on, send_raid, sign_up, stock,
+  bare_bed, fortress, from_monday_noon, raid_on, rehearsal_of, send_raid, sign_up, stock, wave_of,
 }
 
 with scenarios
 
-fn bare() -> Text { plan_json("...........", "G.........L") }
-
 // Returns Ann, Bo and her raid on him. Since she sent it, he has put edging in a corner.
 fn raid_then_edging() -> (TestClient, TestClient, Text) {
   (ann, bo) = (sign_up("ann"), sign_up("bo"))
-  raid = send_raid(ann, "bo", bunch)
-  expect bo.put("/garden/layout", bare().replace(`["...`, `["#..`)).int_at("seeds") == 59
+  raid = send_raid(ann, "bo", wave_of(12))
+  expect bo.put("/garden/layout", bare_bed().replace(`["...`, `["#..`)).int_at("seeds") == 59
   (ann, bo, raid)
 }
 
 test "a report and its film show the bed as it stood when the raid was sent" {
   from_monday_noon(() => {
     (ann, bo, raid) = raid_then_edging()
-    as_sent = "\{\"lettuces\":12,\"layout\":{bare()}}"
+    as_sent = "\{\"lettuces\":12,\"layout\":{bare_bed()}}"
     for player in [ann, bo] { expect player.get(raid).json_at("bed") == as_sent }
 
     wait(day)
-    rehearsed = ann.post("/garden/rehearsal/film", bunch).body
+    rehearsed = ann.post("/garden/rehearsal/film", rehearsal_of(wave_of(12))).body
     for player in [ann, bo] {
       expect player.get(raid).json_at("bed") == as_sent
       expect player.get("{raid}/film").body == rehearsed
@@ -50,8 +48,7 @@ test "a report and both lists say who raided whom, and what was left that mornin
 test "a report has the raid's own times, basket and steps" {
   from_monday_noon(() => {
     (ann, _) = (sign_up("ann"), sign_up("bo"))
-    waves =
-      `{"waves":[{"kind":"grove","count":1,"start":7},{"kind":"roman","count":1,"start":290}]}`
+    waves = wave_of(1, "grove", start: 7) + wave_of(1, "roman", start: 290)
     raid = send_raid(ann, "bo", waves)
     wait(day)
 
@@ -59,7 +56,7 @@ test "a report has the raid's own times, basket and steps" {
     expect report.text_at("raid.sent_at").starts_with("2027-01-04T12:00:")
     expect report.text_at("raid.due_at") == "2027-01-05T03:00:00.000Z"
     expect report.json_at("basket") == `[{"kind":"grove","start":7},{"kind":"roman","start":290}]`
-    expect report.json_at("replay") == ann.post("/garden/rehearsal", waves).body
+    expect report.json_at("replay") == ann.post("/garden/rehearsal", rehearsal_of(waves)).body
     expect report.int_at("replay.arrivals") == 1
 
     // The grove's two layers of slime take the Roman's 5 ticks a cell down to 3.

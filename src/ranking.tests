@@ -1,8 +1,7 @@
 import server/scenarios { TestClient, day, hour, start, wait }
 import ./garden { Garden }
 import ./playing {
-  bunch, fortress, from_monday_noon, log_in, moment, raid_on, send_raid, set_clock, sign_up, tend,
-  wave_of,
+  fortress, from_monday_noon, log_in, moment, raid_on, send_raid, set_clock, sign_up, tend, wave_of,
 }
 
 with scenarios
@@ -22,7 +21,7 @@ test "a player rests until their first move, and a raid stays what it was when i
   from_monday_noon(() => {
     (ann, bo, cy) = (sign_up("ann"), sign_up("bo"), sign_up("cy"))
     expect rests(bo, cy)
-    friendly = ann.post("/raids", raid_on("bo", bunch))
+    friendly = ann.post("/raids", raid_on("bo", wave_of(12)))
     expect friendly.json_at("raid.ranked") == "false"
 
     wait(hour)
@@ -39,7 +38,7 @@ test "a player rests until their first move, and a raid stays what it was when i
 test "each kind of move ends a rest, but only its own player's" {
   from_monday_noon(() => {
     (ann, bo) = (sign_up("ann"), sign_up("bo"))
-    _ = send_raid(ann, "bo", bunch)
+    _ = send_raid(ann, "bo", wave_of(12))
     wait(3 * day)
     expect rests(bo, ann)
 
@@ -64,9 +63,9 @@ test "a raid is ranked if it's due at most 48 hours after its defender's last mo
     _ = tend(bo)
 
     set_clock("2027-01-05T12:00:00Z")
-    expect was_ranked(ann, send_raid(ann, "bo", bunch))
+    expect was_ranked(ann, send_raid(ann, "bo", wave_of(12)))
     wait(day)
-    expect was_ranked(ann, send_raid(ann, "bo", bunch)) == is_in_time
+    expect was_ranked(ann, send_raid(ann, "bo", wave_of(12))) == is_in_time
 
     set_clock("2027-01-07T02:59:59.998Z")
     expect (bo.get("/garden").json_at("resting") == "false") == is_in_time
@@ -75,7 +74,7 @@ test "a raid is ranked if it's due at most 48 hours after its defender's last mo
 
     wait(9h)
     expect log_in("bo").post("/garden/plant", `{"count":6}`).text_at("error") == "no_room"
-    expect rests(bo, ann) and not was_ranked(ann, send_raid(ann, "bo", bunch))
+    expect rests(bo, ann) and not was_ranked(ann, send_raid(ann, "bo", wave_of(12)))
   })
 }
 
@@ -122,8 +121,7 @@ test "a ranked raid scores the places of the snails that arrived, and a friendly
     friendly = send_raid(ann, "bo", wave_of(3, kind))
 
     // Dawn catches the Roman.
-    late = `,{"kind":"roman","count":1,"start":299}]`
-    _ = send_raid(bo, "ann", wave_of(3, kind).replace("]", late))
+    _ = send_raid(bo, "ann", wave_of(3, kind) + wave_of(1, "roman", start: 299))
     wait(day)
 
     expect ann.get(friendly).json_at("raid.score")

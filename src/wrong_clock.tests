@@ -1,8 +1,8 @@
 // What players can do once the server's clock has been wrong, and is put right.
 import server/scenarios { Reply, TestClient, day, kill, move_clock, start, wait }
 import ./playing {
-  bunch, from_monday_noon, log_in, moment, raid_on, refusal_in, rename, rows_in, send_raid,
-  set_clock, sign_up, tend,
+  from_monday_noon, log_in, moment, raid_on, refusal_in, rename, rows_in, send_raid, set_clock,
+  sign_up, tend, wave_of,
 }
 
 with scenarios
@@ -24,7 +24,7 @@ fn restart_at(time: Str) {
 fn harvest_in(own: Reply) -> (Int, Text) { (own.int_at("seeds"), own.text_at("next_harvest")) }
 
 fn try_raid(raider: TestClient, rival: Str) -> Reply {
-  raider.post("/raids", raid_on(rival, bunch))
+  raider.post("/raids", raid_on(rival, wave_of(12)))
 }
 
 test "a harvest that's more than 48 hours ahead is due" {
@@ -44,7 +44,7 @@ test "a day on a clock that's a year ahead doesn't shut a player out, and its ra
     restart_at("2028-01-04T12:00:00Z")
     var ann = log_in("ann")
     expect tend(ann).int_at("seeds") == 72
-    early = ["bo", "cy", "di"].map(rival => send_raid(ann, rival, bunch))
+    early = ["bo", "cy", "di"].map(rival => send_raid(ann, rival, wave_of(12)))
 
     restart_at("2027-01-04T13:00:00Z")
     ann = log_in("ann")
@@ -128,7 +128,7 @@ test "setting the clock back across nightfall brings no more raids for that nigh
     (ann, rivals) = (log_in("ann"), ["bo", "cy", "di"])
     for rival in rivals {
       _ = tend(log_in(rival))
-      _ = send_raid(ann, rival, bunch)
+      _ = send_raid(ann, rival, wave_of(12))
     }
 
     wait(moment("2027-01-05T03:00:10Z") - Clock.now())
@@ -153,12 +153,12 @@ test "a ranked raid that was sent on a wrong clock stays ranked, even as a third
     (ann, bo) = (sign_up("ann"), sign_up("bo"))
     restart_at("2027-01-08T12:00:00Z")
     _ = tend(bo)
-    var raids: List<Text> = [send_raid(ann, "bo", bunch)]
+    var raids: List<Text> = [send_raid(ann, "bo", wave_of(12))]
 
     restart_at("2027-01-04T13:00:00Z")
     _ = tend(bo)
     for _ in 0..3 {
-      raids.push(send_raid(ann, "bo", bunch))
+      raids.push(send_raid(ann, "bo", wave_of(12)))
       wait(day)
     }
 
