@@ -4,8 +4,8 @@ import json
 import tasks
 import server/scenarios { TestClient, anonymous, as_user, day, start, wait }
 import ./playing {
-  bare_bed, from_monday_noon, garden_field, log_in_as, raid_on, readme_layout, refusal_in, rename,
-  rows_in, set_clock, sign_up, stock, tend, wave_of,
+  bare_bed, from_monday_noon, garden_field, raid_on, readme_layout, refusal_in, rename, rows_in,
+  set_clock, sign_up, stock, tend, try_log_in, try_sign_up, wave_of,
 }
 
 with scenarios
@@ -28,8 +28,8 @@ test "a player keeps their garden, token and password under a new name" {
     expect own.int_at("seeds") == 29 and own.int_at("lettuces") == 12
     for _ in 0..2 {
       expect ann.get("/garden").body == own.body
-      expect as_user("zoe").with_login(log_in_as(ann, "zoe")).get("/garden").body == own.body
-      expect refusal_in(log_in_as(ann, "ann")) == "401 bad_password"
+      expect playing.log_in("zoe", joined_as: "ann").get("/garden").body == own.body
+      expect refusal_in(try_log_in("ann")) == "401 bad_password"
       start([])
     }
   })
@@ -60,7 +60,7 @@ test "a change of name that's refused changes nothing" {
     expect ann.post("/name", "name=zoe", :form).status() == 400
     expect anonymous().post("/name", "name=zoe&password=ann+password", :form).status() == 401
     expect listed_names(bo) == ["ann", "bo"] and ann.get("/garden").body == before
-    expect log_in_as(ann, "ann").status() == 200
+    expect try_log_in("ann").status() == 200
   })
 }
 
@@ -68,7 +68,9 @@ test "a player may give the name that they have, or change just its case" {
   with_ann_and_bo((ann, bo) => {
     for name in ["bo", "Bo"] { expect rename(bo, name).text_at("name") == name }
     expect ann.get("/gardens/Bo").status() == 200 and ann.get("/gardens/bo").status() == 404
-    for name in ["Bo", "bo"] { expect log_in_as(bo, name).text_at("name") == "Bo" }
+    for name in ["Bo", "bo"] {
+      expect try_log_in(name, joined_as: "bo").text_at("name") == "Bo"
+    }
   })
 }
 
@@ -114,18 +116,15 @@ test "of two players who ask for a name at once, one gets it" {
     (winner, loser) = if replies[0].status() == 200 { (0, 1) } else { (1, 0) }
     expect replies[winner].text_at("name") == "zoe" and refusal_in(replies[loser]) == "409 taken"
     expect listed_names(ann) == [players[loser].name, "zoe"]
-    expect log_in_as(players[winner], "zoe").status() == 200
-    expect log_in_as(players[loser], players[loser].name).status() == 200
+    expect try_log_in("zoe", joined_as: players[winner].name).status() == 200
+    expect try_log_in(players[loser].name).status() == 200
   })
 }
 
 test "a name can't be joined with and changed to at once" {
   with_ann_and_bo((ann, _) => {
     (changed, joined) = simulate(only: [], () => {
-      tasks.all(
-        () => rename(ann, "zoe"),
-        () => anonymous().post("/join", "name=Zoe&password=Zoe+password", :form),
-      )
+      tasks.all(() => rename(ann, "zoe"), () => try_sign_up("Zoe"))
     })
 
     is_changed = changed.status() == 200
@@ -173,7 +172,8 @@ test "a player has three changes of name between nightfalls, even across a resta
     }
 
     expect bo.get("/garden").body == before and listed_names(ann) == ["Rob", "ann"]
-    expect log_in_as(bo, "Rob").status() == 200 and log_in_as(bo, "bert").status() == 401
+    expect try_log_in("Rob", joined_as: "bo").status() == 200
+      and try_log_in("bert", joined_as: "bo").status() == 401
 
     expect rename(bo, "Rob").status() == 200
     expect refusal_in(rename(bo, "ann")) == "409 taken"
@@ -294,10 +294,7 @@ test "a change of name has five tries at a password at once, five slow ones, and
 
 test "names that only look alike are different names" {
   with_ann_and_bo((_, _) => {
-    statuses = ["Straße", "STRASSE", "b\u{43e}", "Émile", "émile"].map(name => {
-      anonymous().post("/join", "name={name.percent_encode()}&password=a+password", :form).status()
-    })
-
-    expect statuses == [201, 201, 201, 201, 409]
+    names = ["Straße", "STRASSE", "b\u{43e}", "Émile", "émile"]
+    expect names.map(name => try_sign_up(name).status()) == [201, 201, 201, 201, 409]
   })
 }

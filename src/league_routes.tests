@@ -2,8 +2,8 @@ import sim
 import tasks
 import server/scenarios { TestClient, anonymous, day, hour, kill, set_disk_fault, start, wait }
 import ./playing {
-  from_monday_noon, log_in, raid_on, readme_layout, rosettes_of, rows_in, send_once_up, send_raid,
-  set_clock, sign_up, stock, tend, wave_of,
+  ann_raids_bo, from_monday_noon, log_in, raid_on, readme_layout, rosettes_of, rows_in,
+  send_once_up, send_raid, set_clock, sign_up, stock, tend, wave_of,
 }
 
 with scenarios
@@ -179,14 +179,8 @@ test "the winners have a rosette from the moment that the week ends, even on a f
   })
 }
 
-// Returns Ann and Bo. Her raid on him is due on the last night of the week.
-fn raid_on_saturday() -> (TestClient, TestClient) {
-  set_clock("2027-01-09T12:00:00Z")
-  (ann, bo) = (sign_up("ann"), sign_up("bo"))
-  _ = tend(bo)
-  _ = send_raid(ann, "bo", wave_of(12))
-  (ann, bo)
-}
+// A raid that's sent now is due on the last night of the week.
+const saturday_noon = "2027-01-09T12:00:00Z"
 
 const won_by_ann = `{"week":"2027-01-04","final":true,"table":[`
   + `{"rank":1,"name":"ann","scored":12,"conceded":0,"net":12},`
@@ -196,7 +190,8 @@ const undecided = `{"week":"2027-01-04","final":false,"table":[]}`
 
 test "a week whose last night was missed is final once that's settled, and not before" {
   from_monday_noon(() => {
-    (ann, bo) = raid_on_saturday()
+    set_clock(saturday_noon)
+    (ann, bo, _) = ann_raids_bo(snails: 12)
     kill()
     wait(3 * day)
     look = ann.new_request("GET", "/league/2027-01-04", "")
@@ -219,7 +214,8 @@ test "a week whose last night was missed is final once that's settled, and not b
 
 test "a look doesn't wait for a raid that can't be saved, and nobody has won until it is" {
   from_monday_noon(() => {
-    (ann, bo) = raid_on_saturday()
+    set_clock(saturday_noon)
+    (ann, bo, _) = ann_raids_bo(snails: 12)
     set_disk_fault(:full)
     wait(9 * day)
     asked_at = Clock.now()
@@ -237,7 +233,8 @@ test "a look doesn't wait for a raid that can't be saved, and nobody has won unt
 test "whatever fails as a week ends, its winner gets one rosette" {
   set_time_limit(120s)
   from_monday_noon(() => {
-    (ann, bo) = raid_on_saturday()
+    set_clock(saturday_noon)
+    (ann, bo, _) = ann_raids_bo(snails: 12)
     set_clock("2027-01-11T00:00:00Z")
     simulate(() => wait(4s))
     wait(10m)
@@ -248,7 +245,8 @@ test "whatever fails as a week ends, its winner gets one rosette" {
 
 test "setting the clock back doesn't reopen a final week, even an empty one" {
   from_monday_noon(() => {
-    (ann, bo) = raid_on_saturday()
+    set_clock(saturday_noon)
+    (ann, bo, _) = ann_raids_bo(snails: 12)
     wait(10 * day)
     (name, back_to) =
       each(("2027-01-04", "2027-01-05T12:00:00Z"), ("2027-01-11", "2027-01-12T12:00:00Z"))
@@ -288,7 +286,8 @@ test "a raid that's still being saved as its week ends doesn't change a final ta
 
 test "a week whose last night is its last minute is still final as it ends" {
   from_monday_noon(settings: ["NIGHTFALL=23:59"], () => {
-    (ann, bo) = raid_on_saturday()
+    set_clock(saturday_noon)
+    (ann, bo, _) = ann_raids_bo(snails: 12)
     wait(day)
     set_clock("2027-01-11T00:00:00Z")
     expect ann.get("/league/2027-01-04").body == won_by_ann and rosettes_of([ann, bo]) == [1, 0]
@@ -297,7 +296,8 @@ test "a week whose last night is its last minute is still final as it ends" {
 
 test "a night at midnight on Monday is the first of its week" {
   from_monday_noon(settings: ["NIGHTFALL=00:00"], () => {
-    (ann, bo) = raid_on_saturday()
+    set_clock(saturday_noon)
+    (ann, bo, _) = ann_raids_bo(snails: 12)
     wait(day)
     _ = send_raid(bo, "ann", wave_of(1))
     wait(day)

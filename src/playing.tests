@@ -24,13 +24,32 @@ pub fn from_monday_noon(settings: [Text] = [], scene: fn()) {
   })
 }
 
-pub fn sign_up(name: Str) -> TestClient {
-  as_user(name).with_login(anonymous().post("/join", "name={name}&password={name}+password", :form))
+// A player keeps this password under any later name.
+fn password_of(first_name: Str) -> Text { "{first_name} password" }
+
+fn credentials(name: Str, first_name: Str) -> Text {
+  json.object().put("name", name).put("password", password_of(first_name)).finish()
 }
 
-pub fn log_in(name: Str) -> TestClient {
-  as_user(name)
-    .with_login(anonymous().post("/login", "name={name}&password={name}+password", :form))
+// Each `try_` helper returns the server's reply, and the one without `try_` a signed-in player.
+pub fn try_sign_up(name: Str) -> Reply {
+  form = "name={name.percent_encode()}&password={password_of(name).percent_encode()}"
+  anonymous().post("/join", form, :form)
+}
+
+pub fn sign_up(name: Str) -> TestClient { as_user(name).with_login(try_sign_up(name)) }
+
+// For a player who has changed their name, `joined_as` is their first.
+pub fn try_log_in(name: Str, joined_as: Str? = none) -> Reply {
+  anonymous().post("/login", credentials(name, joined_as else name))
+}
+
+pub fn log_in(name: Str, joined_as: Str? = none) -> TestClient {
+  as_user(joined_as else name).with_login(try_log_in(name, joined_as))
+}
+
+pub fn rename(player: TestClient, name: Str) -> Reply {
+  player.post("/name", credentials(name, player.name))
 }
 
 // A layout whose rows are all `row`, apart from the middle one. Its ducks patrol the middle row.
@@ -74,6 +93,14 @@ pub fn raid_on(rival: Str, waves: [SentWave] = twelve_spaced_out) -> Text {
 // Returns the path of the raid's report.
 pub fn send_raid(raider: TestClient, rival: Str, waves: [SentWave] = twelve_spaced_out) -> Text {
   "/raids/{raider.post("/raids", raid_on(rival, waves)).text_at("raid.id")}"
+}
+
+// Returns Ann and Bo, who have just joined, and her ranked raid on him. It will score a point for
+// each snail.
+pub fn ann_raids_bo(snails: Int) -> (TestClient, TestClient, Text) {
+  (ann, bo) = (sign_up("ann"), sign_up("bo"))
+  _ = tend(bo)
+  (ann, bo, send_raid(ann, "bo", wave_of(snails)))
 }
 
 // Returns the player's lettuces and seeds.
@@ -122,18 +149,3 @@ pub fn rosettes_of(players: [TestClient]) -> List<Int> {
 }
 
 pub const readme_layout = `{"rows":["...#.......","...........","...#..#####","G..=..=...L","...#..#####","...#.......","...#......."],"ducks":[{"from":{"x":7,"y":3},"to":{"x":9,"y":3}}]}`
-
-// A player keeps the password that `sign_up` gave them under their first name.
-pub fn rename(player: TestClient, name: Str) -> Reply {
-  player.post(
-    "/name",
-    json.object().put("name", name).put("password", "{player.name} password").finish(),
-  )
-}
-
-pub fn log_in_as(player: TestClient, name: Str) -> Reply {
-  anonymous().post(
-    "/login",
-    json.object().put("name", name).put("password", "{player.name} password").finish(),
-  )
-}

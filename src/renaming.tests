@@ -2,20 +2,13 @@
 import tasks
 import server/scenarios { TestClient, day, set_disk_fault, start, wait }
 import ./playing {
-  from_monday_noon, log_in_as, raid_on, rename, rosettes_of, rows_in, send_raid, set_clock, sign_up,
-  stock, tend, wave_of,
+  ann_raids_bo, from_monday_noon, raid_on, rename, rosettes_of, rows_in, send_raid, set_clock,
+  sign_up, stock, try_log_in, wave_of,
 }
 
 with scenarios
 
 const first_week = "/league/2027-01-04"
-
-// Returns Ann, Bo and her ranked raid on him, which will score 2 tonight.
-fn ann_raids_bo() -> (TestClient, TestClient, Text) {
-  (ann, bo) = (sign_up("ann"), sign_up("bo"))
-  _ = tend(bo)
-  (ann, bo, send_raid(ann, "bo", wave_of(2)))
-}
 
 fn swap_names(ann: TestClient, bo: TestClient) {
   for (player, name) in [(ann, "zoe"), (bo, "ann"), (ann, "bo")] {
@@ -25,7 +18,7 @@ fn swap_names(ann: TestClient, bo: TestClient) {
 
 test "a raid keeps the names that it was sent with, and stays with its players" {
   from_monday_noon(() => {
-    (ann, bo, raid) = ann_raids_bo()
+    (ann, bo, raid) = ann_raids_bo(snails: 2)
     if each(false, true) { wait(day) }
     paths = [raid, "/raids"]
     was = paths.map(path => ann.get(path).body)
@@ -46,7 +39,7 @@ test "a raid keeps the names that it was sent with, and stays with its players" 
 
 test "a player has one row and one raid a night on each rival, whatever they're called" {
   from_monday_noon(() => {
-    (ann, bo, _) = ann_raids_bo()
+    (ann, bo, _) = ann_raids_bo(snails: 2)
     swap_names(ann, bo)
     expect ann.post("/raids", raid_on("ann")).text_at("error") == "already_raiding"
     expect ann.post("/raids", raid_on("bo")).text_at("error") == "own_bed"
@@ -59,7 +52,7 @@ test "a player has one row and one raid a night on each rival, whatever they're 
 
 test "a final table keeps its names and the order of a tie, and its winners keep their rosettes" {
   from_monday_noon(() => {
-    (ann, bo, _) = ann_raids_bo()
+    (ann, bo, _) = ann_raids_bo(snails: 2)
     _ = send_raid(bo, "ann", wave_of(2))
     wait(day)
 
@@ -80,7 +73,7 @@ test "a final table keeps its names and the order of a tie, and its winners keep
 
 test "a change of name doesn't wait for an overdue raid, or end the absence that it falls in" {
   from_monday_noon(() => {
-    (ann, bo, _) = ann_raids_bo()
+    (ann, bo, _) = ann_raids_bo(snails: 2)
     set_disk_fault(:full)
     wait(day)
     set_disk_fault(:ok)
@@ -96,7 +89,7 @@ test "a change of name doesn't wait for an overdue raid, or end the absence that
 test "whatever fails as a winner changes their name, they log in by the one on their garden" {
   set_time_limit(120s)
   from_monday_noon(() => {
-    (ann, bo, _) = ann_raids_bo()
+    (ann, bo, _) = ann_raids_bo(snails: 2)
     wait(day)
     set_clock("2027-01-11T00:00:00Z")
 
@@ -106,7 +99,7 @@ test "whatever fails as a winner changes their name, they log in by the one on t
     name = ann.get("/garden").text_at("name")
     if reply.end is :status(200) { expect name == "zoe" }
     for tried in ["ann", "zoe"] {
-      expect log_in_as(ann, tried).status() == if tried == name { 200 } else { 401 }
+      expect try_log_in(tried, joined_as: "ann").status() == if tried == name { 200 } else { 401 }
     }
 
     expect rows_in(bo, first_week) == [(1, "ann", 2, 0, 2), (2, "bo", 0, 2, -2)]
@@ -116,7 +109,7 @@ test "whatever fails as a winner changes their name, they log in by the one on t
 
 test "a name that's still being saved as a week ends doesn't change a final table" {
   from_monday_noon(() => {
-    (ann, bo, _) = ann_raids_bo()
+    (ann, bo, _) = ann_raids_bo(snails: 2)
     wait(day)
     set_clock("2027-01-10T23:59:58Z")
     save_takes = each(3s, 20s)
@@ -145,7 +138,7 @@ test "a name that's still being saved as a week ends doesn't change a final tabl
 
 test "a change of name that's over doesn't hold up the end of its week, even on a full disk" {
   from_monday_noon(() => {
-    (ann, bo, _) = ann_raids_bo()
+    (ann, bo, _) = ann_raids_bo(snails: 2)
     wait(day)
     set_clock("2027-01-10T23:59:00Z")
     expect rename(ann, "zoe").status() == 200 and rename(ann, "bo").status() == 409
