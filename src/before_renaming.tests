@@ -1,12 +1,13 @@
-// before_renaming/ is the data that a scene left on the last build in which names couldn't change.
-// Ann won the week of 2027-01-04 with a raid on Bo, and his raid on her is due on Tuesday the 12th.
+// test_data/before_renaming/ is the data that a scene left on the last build in which names
+// couldn't change. Ann won the week of 2027-01-04 with a raid on Bo, and his raid on her is due on
+// Tuesday the 12th.
 import server/scenarios { day, start, wait }
 import ./main
 import ./playing { log_in, raid_on, rename, rosettes_of, rows_in, set_clock, sign_up, stock, tend }
 
 with scenarios
 
-const saved_files = embed "before_renaming/"
+const saved_files = embed "test_data/before_renaming/"
 
 fn on_old_data(scene: fn()) {
   scenarios.run(main.main, autostart: false, () => {

@@ -32,7 +32,7 @@ type Player = ann | bo | cy | di | ed | flo
 type Night = Int where 0 <= it <= 1
 type Level = Int where 0 <= it <= 3  // There are few, so that ties are common.
 
-// The table as the ticket words it.
+// The table as README.md words it.
 fn plain_table(raids: [Counted]) -> List<Row> {
   var rows = List<Row>()
   for player in Player.all {
