@@ -4,7 +4,7 @@ import server/members
 import server/saved_state { Draft }
 import server/verbs { Verbs }
 import ./garden { Garden }
-import ./garden_routes
+import ./garden_views
 import ./looks
 import ./nightfall
 import ./renaming
@@ -50,6 +50,6 @@ fn change_name(caller: SignedIn<Text>, request: Request) -> Response {
     members.set_name(edit tx, player, login.name, members.allowed_by_app(), database)
     member = tx.members.get(player) else panic("they've just been renamed")
     renaming.rename_garden(edit state, player, member.name, tx.now, nightfall.next_after(tx.now))
-    garden_routes.after_change(state, tx)
+    garden_views.after_change(state, tx)
   }))
 }

@@ -2,20 +2,18 @@
 import error
 import json { Json }
 import server/http { Request, Response, SignedIn }
-import server/saved_state { Tx }
 import server/verbs { Verbs }
 import ./film { film }
 import ./garden { Refusal }
-import ./league
+import ./garden_views { AsOf, OwnGarden, after_change }
 import ./looks
 import ./moves
 import ./night
 import ./nightfall
-import ./plan { Plan, plan_of }
-import ./ranking
+import ./plan { Plan }
 import ./replay_view { ReplayView, replay_view }
 import ./snails { Basket, Wave }
-import ./state { State, database }
+import ./state { database }
 
 pub fn add_routes(edit router: http.Router<Text>) {
   router.read("GET /garden", show_own)
@@ -29,39 +27,9 @@ pub fn add_rehearsal_routes(edit router: http.Router<Text>) {
   router.read("POST /garden/rehearsal/film", film_rehearsal)
 }
 
-data OwnGarden is Json {
-  name: Text,
-  lettuces: Int,
-  at_risk: Int,
-  seeds: Int,
-  next_harvest: Moment,
-  layout: Plan,
-  resting: Bool,
-  rosettes: Int,
-}
-
-fn own_view(state: State, player: Str, now: Moment, tonight: Moment) -> OwnGarden {
-  own = state.garden_of(player)
-  OwnGarden {
-    name: own.name,
-    lettuces: own.lettuces,
-    at_risk: own.at_risk(),
-    seeds: own.seeds,
-    next_harvest: own.next_harvest,
-    layout: plan_of(own.layout),
-    resting: ranking.is_resting(state, player, tonight),
-    rosettes: league.rosettes(state, player, league.unsaved_winners(state, now)),
-  }
-}
-
 fn show_own(caller: SignedIn<Text>, request: Request) -> OwnGarden {
-  now = looks.now()
-  tonight = nightfall.next_after(now)
-  database.read(request, state => own_view(state, caller.id, now, tonight))
-}
-
-pub fn after_change(state: State, tx: Tx) -> Response {
-  http.json_of(200, own_view(state, tx.user_id, tx.now, nightfall.next_after(tx.now)))
+  as_of = AsOf(looks.now())
+  database.read(request, state => garden_views.own_garden(state, caller.id, as_of))
 }
 
 fn lay_out(caller: SignedIn<Text>, request: Request, plan: Plan) -> Response {

@@ -7,9 +7,9 @@ import server/saved_state { Tx }
 import server/verbs { Verbs }
 import ./moves
 import ./nightfall
+import ./paging { Paging }
 import ./raid_views { Raids, Report }
 import ./raiding
-import ./rival_routes { Paging }
 import ./snails { Basket, Wave }
 import ./state { State, database }
 

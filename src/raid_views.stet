@@ -3,10 +3,10 @@
 import error
 import json { Json }
 import ./film { film }
+import ./paging { Paging }
 import ./plan { Plan, plan_of }
 import ./raid { Raid }
 import ./replay_view { ReplayView, replay_view }
-import ./rival_routes { Paging }
 import ./snails { Snail }
 import ./state { State }
 
