@@ -5,7 +5,6 @@ import server/saved_state { Draft }
 import server/verbs { Verbs }
 import ./garden { Garden }
 import ./garden_views
-import ./looks
 import ./nightfall
 import ./renaming
 import ./state { database }
@@ -41,11 +40,11 @@ fn log_out(caller: SignedIn<Text>, request: Request) -> Response {
 // This doesn't use `members.change_name`, which counts toward an address's hourly limit on joining.
 // It isn't a move, so it doesn't wait for overdue raids.
 fn change_name(caller: SignedIn<Text>, request: Request) -> Response {
-  claim before looks.while_renaming(_) { members.confirm_password returned _ }
+  claim before renaming.while_under_way(_) { members.confirm_password returned _ }
 
   login = members.login_in(request, "name")
   members.confirm_password(request, caller, login.password, database)
-  looks.while_renaming(() => database.write(request, caller, (state, tx) => {
+  renaming.while_under_way(() => database.write(request, caller, (state, tx) => {
     player = copy tx.user_id
     members.set_name(edit tx, player, login.name, members.allowed_by_app(), database)
     member = tx.members.get(player) else panic("they've just been renamed")

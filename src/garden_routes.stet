@@ -28,7 +28,7 @@ pub fn add_rehearsal_routes(edit router: http.Router<Text>) {
 }
 
 fn show_own(caller: SignedIn<Text>, request: Request) -> OwnGarden {
-  as_of = AsOf(looks.now())
+  as_of = AsOf(looks.wait_for_time())
   database.read(request, state => garden_views.own_garden(state, caller.id, as_of))
 }
 

@@ -32,7 +32,7 @@ fn league_view(state: State, week: Week, now: Moment) -> League {
 }
 
 fn show_present(_: SignedIn<Text>, request: Request) -> League {
-  now = looks.now()
+  now = looks.wait_for_time()
   database.read(request, state => league_view(state, Week.of(now), now))
 }
 
@@ -40,7 +40,7 @@ fn show_named(_: SignedIn<Text>, request: Request, week: Str) -> League {
   named = Week.named(week)
     else fail error.bad_request("a week is named by its Monday, as in 2027-01-04", code: "bad_week")
 
-  now = looks.now()
+  now = looks.wait_for_time()
   database.read(request, state => {
     if now < named.starts and not state.is_closed(named) { fail error.not_found() }
     league_view(state, named, now)

@@ -13,10 +13,10 @@ import ./accounts
 import ./garden
 import ./garden_routes
 import ./league_routes
-import ./looks
 import ./nightfall
 import ./raid_routes
 import ./raiding
+import ./renaming
 import ./rival_routes
 import ./state { database }
 
@@ -71,7 +71,7 @@ fn main() {
   http_config.validate(host)
   with saved_state.Store = database.open(),
       settings.Given = settings.give(night),
-      looks.Renames = looks.RenamesUnderWay() {
+      renaming.Renames = renaming.RenamesUnderWay() {
     // Up to four cores serve requests. They share what's provided above.
     cores.each(config.core_count(port), _ => {
       http.serve(

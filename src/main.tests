@@ -187,7 +187,7 @@ fn serve_game_routes() {
   night = nightfall.from_settings()
   with saved_state.Store = database.open(),
       settings.Given = settings.give(night),
-      looks.Renames = looks.RenamesUnderWay() {
+      renaming.Renames = renaming.RenamesUnderWay() {
     http.serve(
       "127.0.0.1",
       scenarios.port,

@@ -13,12 +13,12 @@ pub fn add_routes(edit router: http.Router<Text>) {
 }
 
 fn list(_: SignedIn<Text>, request: Request, paging: Paging) -> Gardens {
-  as_of = AsOf(looks.now())
+  as_of = AsOf(looks.wait_for_time())
   database.read(request, state => garden_views.all_gardens(state, paging, as_of))
 }
 
 fn show(_: SignedIn<Text>, request: Request, name: Str) -> Scouted {
-  as_of = AsOf(looks.now())
+  as_of = AsOf(looks.wait_for_time())
   database.read(request, state => {
     garden_views.scouted(state, error.found(state.player_named(name)), as_of)
   })

@@ -6,6 +6,7 @@ import server/saved_state { Tx }
 import server/store
 import ./garden { Garden }
 import ./raid { Raid }
+import ./renaming { NameChanges }
 import ./rules/gardens as garden_rules
 import ./rules/moves as move_rules
 import ./rules/names as name_rules
@@ -15,17 +16,14 @@ import ./rules/weeks as week_rules
 import ./standings { Row }
 import ./week { Week }
 
-pub const names_a_night = 3
-pub type NameChanges = Int where 1 <= it <= names_a_night
-
 pub type State {
   // A garden's key is its player's id.
   pub gardens: store.Table<Text, Garden, store.InMemory, GardenIndexes> = store.Table(),
   pub raids: store.Table<Text, Raid, store.InMemory, RaidIndexes> = store.Table(),
   pub weeks: store.Table<Week, WeekStatus, store.InMemory, WeekIndexes> = store.Table(),
 
-  // By player, and the nightfall that came next. Every day's count is kept, since a clock that was
-  // wrong may come back to any of them.
+  // By player, and the nightfall that came next. Every night's count is kept, since a clock that
+  // was wrong may come back to any of them.
   pub name_changes: store.Table<(Text, Moment), NameChanges> = store.Table(),
 }
 
