@@ -36,27 +36,25 @@ claim never uses state.State.make_move except [
   raiding.send,
 ]
 
-fn add_routes(edit router: http.Router<Text>) {
-  add_game_routes(edit router)
-  garden_routes.add_rehearsal_routes(edit router)
-}
-
-// A new route goes here, where main.tests searches it for leaks.
-fn add_game_routes(edit router: http.Router<Text>) {
+// main.tests searches all of these for leaks, apart from the rehearsals, which it has to leave out.
+fn add_routes(edit router: http.Router<Text>, has_rehearsals: Bool) {
   accounts.add_routes(edit router)
   garden_routes.add_routes(edit router)
   rival_routes.add_routes(edit router)
   raid_routes.add_routes(edit router)
   league_routes.add_routes(edit router)
   router.health("/healthz", () => true)
+  if has_rehearsals { garden_routes.add_rehearsal_routes(edit router) }
 }
 
 fn sign_in(request: http.SignInRequest) -> auth.SignIn<Text> {
   members.identify_caller(request, database.members())
 }
 
+fn main() { serve(has_rehearsals: true) }
+
 // HOSTS lists the names that the server answers to, and DATA is the folder for its data.
-fn main() {
+fn serve(has_rehearsals: Bool) {
   system.private_file_modes()  // so that this machine's other users can't read what it saves
   host = settings.host("HOST") else "127.0.0.1"
   port = settings.port("PORT") else 8080
@@ -80,7 +78,7 @@ fn main() {
         http_config,
         sign_in,
         http.coded_errors,
-        add_routes,
+        router => add_routes(edit router, has_rehearsals),
         store: database.upkeep(),
       )
     })

@@ -171,7 +171,7 @@ test "eaten lettuces can be replanted for seeds" {
 fn without_rehearsals(scenario: fn()) {
   scenarios.run(
     () => {
-      serve_game_routes() catch _ { return 1 }
+      serve(has_rehearsals: false) catch _ { return 1 }
       0
     },
     autostart: false,
@@ -181,23 +181,6 @@ fn without_rehearsals(scenario: fn()) {
       scenario()
     },
   )
-}
-
-fn serve_game_routes() {
-  night = nightfall.from_settings()
-  with saved_state.Store = database.open(),
-      settings.Given = settings.give(night),
-      renaming.Renames = renaming.RenamesUnderWay() {
-    http.serve(
-      "127.0.0.1",
-      scenarios.port,
-      http.Config {},
-      sign_in,
-      http.coded_errors,
-      add_game_routes,
-      store: database.upkeep(),
-    )
-  }
 }
 
 // Returns Ann and Cy, on the morning after Cy raided Ann, and Bo raided Cy. Everyone may see
