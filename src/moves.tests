@@ -5,8 +5,8 @@ import server/scenarios {
   Call, Reply, TestClient, checkpoint, day, kill, set_disk_fault, start, wait,
 }
 import ./playing {
-  bare_bed, fortress, from_monday_noon, log_in, raid_on, rehearsal_of, send_once_up, send_raid,
-  sign_up, stock, tend, wave_of,
+  bare_bed, fortress, from_monday_noon, log_in, raid_on, refusal_in, rehearsal_of, send_once_up,
+  send_raid, sign_up, stock, tend, wave_of,
 }
 
 with scenarios
@@ -201,6 +201,16 @@ test "while a raid can't be saved, its players' moves get 503 and the rest is an
     wait(10m)
     expect garden_in(bo.get("/garden")) == (7, 0, 64)
     expect garden_in(tend(retrier)) == (7, 5, 71)
+  })
+}
+
+test "on a full disk, a move that waits for no raid gets 507, and changes nothing" {
+  from_monday_noon(() => {
+    ann = sign_up("ann")
+    before = ann.get("/garden").body
+    set_disk_fault(:full)
+    expect refusal_in(ann.put("/garden/layout", fortress())) == "507 full"
+    expect ann.get("/garden").body == before
   })
 }
 
