@@ -12,6 +12,9 @@ test "only a player's own move ends their absence" {
       is_allowed(before, player, state => edit_bo(edit state, bo => bo.come_back(Moment.epoch())))
     expect is_back == (player == "bo")
   }
+
+  expect broken_by(before, "", state => edit_bo(edit state, bo => bo.come_back(Moment.epoch())))
+    == "only a player's own move ends their absence"
 }
 
 test "only its owner dates a garden's last move" {
