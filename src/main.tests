@@ -5,8 +5,7 @@ import server/request_search
 import server/scenarios { TestClient, anonymous, day, kill, move_clock, start, wait }
 import server/two_worlds
 import ./playing {
-  fortress, from_monday_noon, log_in, monday_noon, plan_json, raid_on, rehearsal_of, rename,
-  set_clock, sign_up, wave_of,
+  fortress, from_monday_noon, log_in, plan_json, raid_on, rehearsal_of, rename, sign_up, wave_of,
 }
 
 with scenarios
@@ -166,21 +165,18 @@ test "eaten lettuces can be replanted for seeds" {
   })
 }
 
+// The library's searches, from here on, start at the simulator's own time, which is 09:00 on Monday
+// 2027-03-01. They can't use `from_monday_noon`, since a step that `request_search` means to go
+// forward in time would then set the clock back, and the nights that it waits for would never come.
+fn for_search(scene: fn()) { scenarios.run(main, scene) }
+
 // `two_worlds` tries each number of every reply in each input. A rehearsal answers with new numbers
 // every time, so it never finishes with those two routes, which read only the caller's own layout.
-fn without_rehearsals(scenario: fn()) {
-  scenarios.run(
-    () => {
-      serve(has_rehearsals: false) catch _ { return 1 }
-      0
-    },
-    autostart: false,
-    () => {
-      set_clock(monday_noon)
-      start([])
-      scenario()
-    },
-  )
+fn for_search_without_rehearsals(scene: fn()) {
+  scenarios.run(() => {
+    serve(has_rehearsals: false) catch _ { return 1 }
+    0
+  }, scene)
 }
 
 // Returns Ann and Cy, on the morning after Cy raided Ann, and Bo raided Cy. Everyone may see
@@ -190,7 +186,7 @@ fn after_a_night() -> (TestClient, TestClient) {
   expect ann.post("/garden/tend", "").status() == 200
   expect cy.post("/raids", raid_on("ann")).status() == 201
   expect bo.post("/raids", raid_on("cy")).status() == 201
-  wait(15h)
+  wait(18h)
   (ann, cy)
 }
 
@@ -204,7 +200,7 @@ fn make_moves(player: TestClient) {
 // Each of these plays a scene with and without a secret, and has Cy try every route in both.
 test "a third player can't tell that a raid was sent" {
   set_time_limit(2m)
-  two_worlds.run(without_rehearsals, worlds => {
+  two_worlds.run(for_search_without_rehearsals, worlds => {
     (ann, cy) = after_a_night()
     _ = worlds.secretly(owner: ann, outsiders: [cy, anonymous()], () => {
       ann.post("/raids", raid_on("bo"))
@@ -218,7 +214,7 @@ test "a third player can't tell that a raid was sent" {
 // Everyone may see the lettuces that are left and the league, so both raids eat 5 and score 12.
 test "a third player learns nothing of a night but the lettuce count and the totals" {
   set_time_limit(2m)
-  two_worlds.run(without_rehearsals, worlds => {
+  two_worlds.run(for_search_without_rehearsals, worlds => {
     (ann, cy) = after_a_night()
     groves = raid_on("bo", wave_of(6, "grove"))
     _ = worlds.secretly_either(
@@ -236,7 +232,7 @@ test "a third player learns nothing of a night but the lettuce count and the tot
 
 test "a rival can't tell by daylight that a player has come back and gathered seeds" {
   set_time_limit(2m)
-  two_worlds.run(without_rehearsals, worlds => {
+  two_worlds.run(for_search_without_rehearsals, worlds => {
     (ann, cy) = after_a_night()
     _ = worlds.secretly(owner: ann, outsiders: [cy], () => ann.post("/garden/tend", ""))
     make_moves(cy)
@@ -270,7 +266,7 @@ fn set_up_customer(name: Str) -> Customer {
 
 test "each route keeps players apart" {
   set_time_limit(5m)
-  access_test.run(from_monday_noon, set_up_customer, [
+  access_test.run(for_search, set_up_customer, [
     :shared("/gardens/*"),                  // Anyone may scout any bed,
     :shared_input("POST /raids", "rival"),  // and raid it.
     :shared("/league/*"),
@@ -280,5 +276,5 @@ test "each route keeps players apart" {
 // This fails if a generated request breaks a rule in rules/, causes a panic or gets a 500.
 test "no sequence of requests breaks a rule" (seed: request_search.Seed) {
   set_time_limit(5m)
-  request_search.run(from_monday_noon, seed, set_up_customer)
+  request_search.run(for_search, seed, set_up_customer)
 }

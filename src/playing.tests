@@ -12,13 +12,11 @@ pub fn moment(text: Str) -> Moment { time.parse(text) else panic("that isn't a t
 // Sets the server's date. The next call arrives in that millisecond or the one after it.
 pub fn set_clock(to: Str) { move_clock(moment(to) - Clock.now().round_down(1ms)) }
 
-pub const monday_noon = "2027-01-04T12:00:00Z"
-
 // Runs the scene on a new server, from noon on Monday 2027-01-04. Night falls 15 hours later, at
 // 03:00, unless a setting moves it.
 pub fn from_monday_noon(settings: [Text] = [], scene: fn()) {
   scenarios.run(main.main, autostart: false, () => {
-    set_clock(monday_noon)
+    set_clock("2027-01-04T12:00:00Z")
     start(settings)
     scene()
   })
